@@ -1,0 +1,108 @@
+// The machine: the arm moves records around the rack while the turntable plays.
+import ./arm { Arm, Dock, Motor }
+import ./rack { Rack, Slot }
+import ./records { Record }
+import ./ticks { ticks_per_second }
+
+// The arm can't move for this long after the gripper has moved a record.
+pub const reach_ticks = 12
+
+// What the gripper would do at a dock, or why it can do nothing there.
+pub type Action = grab(Slot) | file(Slot) | play | slot_is_empty | slot_is_taken | nothing_to_play
+
+pub type Jukebox {
+  pub readonly rack: Rack,
+  pub readonly arm: Arm,
+  // Ticks until the song has faded.
+  pub readonly song_left: Size,
+  // The gripper will act as soon as it can.
+  pub readonly is_armed: Bool = false,
+  pub readonly reaching_for: Size = 0,
+}
+
+pub fn song_ticks(record: Record) -> Size { record.seconds * ticks_per_second }
+
+// The record on the turntable has just started.
+pub fn Jukebox.new(take rack: Rack) -> Jukebox {
+  song_left = song_ticks(rack.turntable)
+  Jukebox { rack, arm: Arm.new(), song_left }
+}
+
+pub fn Jukebox.is_silent(self) -> Bool { @song_left == 0 }
+
+// The arm is waiting at the turntable, and will change the record when the song ends.
+pub fn Jukebox.is_cued(self) -> Bool {
+  @is_armed and @arm.parked_at() == :turntable and @rack.gripper is not none
+}
+
+pub fn Jukebox.action_at(self, dock: Dock) -> Action {
+  is_holding = @rack.gripper is not none
+  match dock {
+    :turntable => if is_holding { :play } else { :nothing_to_play }
+    :slot(slot) if @rack.slots[slot] is none => if is_holding {
+      :file(slot)
+    } else {
+      :slot_is_empty
+    }
+    :slot(slot) => if is_holding { :slot_is_taken } else { :grab(slot) }
+  }
+}
+
+// Driving or braking calls off whatever the gripper was about to do.
+pub fn Jukebox.drive(edit self, motor: Motor) {
+  @arm.set_motor(motor)
+  @is_armed = false
+}
+
+// Brakes, and has the gripper act wherever the arm parks. That's ignored in the middle of a reach,
+// so that a double tap doesn't put back the record that was just grabbed.
+pub fn Jukebox.use_gripper(edit self) {
+  @arm.set_motor(:brake)
+  if @reaching_for == 0 { @is_armed = true }
+}
+
+// Returns the record that started to play, if one did.
+pub fn Jukebox.tick(edit self) -> Record? {
+  // A song is never cut short, and a cued record follows it with no gap.
+  claim if old @song_left > 1 { result is none and @song_left == old @song_left - 1 }
+  claim if (old self).is_cued() {
+    not @is_silent() and if old @song_left > 1 { @is_cued() } else { result == old @rack.gripper }
+  }
+
+  // The turntable changes only when a song starts, and there's no music without one.
+  claim match result {
+    some(record) => old @rack.gripper == record and @rack.turntable == record
+    none => @rack.turntable == old @rack.turntable and @song_left == max(old @song_left - 1, 0)
+  }
+
+  // Records move only where the arm is standing still.
+  claim every slot: Slot {
+    @rack.slots[slot] == (old @rack.slots)[slot] or @arm.parked_at() == :slot(slot)
+  }
+
+  claim result is none or @arm.parked_at() == :turntable
+
+  if @song_left > 0 { @song_left -= 1 }
+  if @reaching_for > 0 { @reaching_for -= 1 } else { @arm.tick() }
+
+  // A crash shakes the gripper out of what it was about to do.
+  if @arm.is_jammed() { @is_armed = false }
+  if not @is_armed { return none }
+
+  action = @action_at(try @arm.parked_at())
+  if action is :play and not @is_silent() { return none }
+
+  @is_armed = false
+  match action {
+    :grab(slot) => @rack.grab(slot)
+    :file(slot) => @rack.file(slot)
+    :play => {
+      @rack.change_record()
+      @song_left = song_ticks(@rack.turntable)
+    }
+    :slot_is_empty | :slot_is_taken | :nothing_to_play => return none
+  }
+
+  @reaching_for = reach_ticks
+  if action is :play { @rack.turntable } else { none }
+}
