@@ -1,0 +1,101 @@
+// One night's work: the jukebox, the people waiting for it, the clock and the tally.
+import ./arm { Motor }
+import ./customers { Customer, closing_minute }
+import ./jukebox { Jukebox }
+import ./rack { Rack }
+import ./records { Record }
+import ./requests { Request, Requests }
+import ./ticks { ticks_per_second }
+
+// A minute in the diner takes a second to play.
+const ticks_per_minute = ticks_per_second
+pub const closing_tick = closing_minute * ticks_per_minute
+
+// What the boss takes out of the tips, in cents.
+const fine_per_silent_second = 10
+const fine_per_wrong_song = 50
+
+pub type Night {
+  pub readonly jukebox: Jukebox,
+  pub readonly requests: Requests,
+  pub readonly ticks: Size = 0,
+  pub readonly silent_ticks: Size = 0,
+  pub readonly wrong_songs: Size = 0,
+  // How far the arm has moved, in its units of position.
+  pub readonly travel: Size = 0,
+  // The requests that the latest song answered, or none during the opening song.
+  pub readonly audience: List<Request>? = none,
+}
+  // Nobody is left waiting for the record that's on the turntable.
+  claim every request in @requests.waiting { request.record != @jukebox.rack.turntable }
+
+pub fn Night.new(take rack: Rack) -> Night {
+  Night { jukebox: Jukebox.new(rack), requests: Requests.new() }
+}
+
+pub fn Night.minute(self) -> Int { @ticks / ticks_per_minute }
+
+pub fn Night.is_closed(self) -> Bool { @ticks >= closing_tick }
+
+pub fn Night.ask(edit self, customer: Customer, record: Record) {
+  require record != @jukebox.rack.turntable
+  claim if (old self).is_closed() { self == old self }
+
+  if not @is_closed() { @requests.add(customer, record) }
+}
+
+pub fn Night.drive(edit self, motor: Motor) {
+  claim if (old self).is_closed() { self == old self }
+
+  if not @is_closed() { @jukebox.drive(motor) }
+}
+
+pub fn Night.use_gripper(edit self) {
+  claim if (old self).is_closed() { self == old self }
+
+  if not @is_closed() { @jukebox.use_gripper() }
+}
+
+pub fn Night.tick(edit self) {
+  claim if (old self).is_closed() { self == old self } else { @ticks == old @ticks + 1 }
+  claim if not (old self).is_closed() {
+    @silent_ticks == old @silent_ticks + Int(old @jukebox.song_left == 0)
+  }
+
+  // A new song serves those who were waiting for it, and is wrong only if there were none.
+  spec playing = old @jukebox.rack.turntable
+  claim if @jukebox.rack.turntable == playing {
+    @requests == old @requests and @wrong_songs == old @wrong_songs
+  } else {
+    @requests.served == old @requests.served + waiting_for(old self, @jukebox.rack.turntable)
+      and @wrong_songs
+        == old @wrong_songs + Int(waiting_for(old self, @jukebox.rack.turntable).size == 0)
+  }
+
+  if @is_closed() { return }
+
+  @ticks += 1
+  if @jukebox.is_silent() { @silent_ticks += 1 }
+
+  from = @jukebox.arm.position
+  started = @jukebox.tick()
+  @travel += (@jukebox.arm.position - from).abs()
+
+  if started is some(record) {
+    answered = @requests.play(record)
+    if answered.is_empty() { @wrong_songs += 1 }
+    @audience = answered
+  }
+}
+
+spec fn waiting_for(night: Night, record: Record) -> [Request] {
+  night.requests.waiting.filter(request => request.record == record)
+}
+
+// In cents, rounded down.
+pub fn Night.silence_fine(self) -> Int { @silent_ticks * fine_per_silent_second / ticks_per_second }
+
+pub fn Night.wrong_song_fine(self) -> Int { @wrong_songs * fine_per_wrong_song }
+
+// The tips less the fines, which can leave the player owing.
+pub fn Night.takings(self) -> Int { @requests.tips() - @silence_fine() - @wrong_song_fine() }
