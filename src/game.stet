@@ -1,0 +1,75 @@
+// A night and the crowd that makes its requests. All of the game's chance is here, and it follows
+// from the night's number.
+import random { Rng }
+import ./customers { Customer, closing_minute }
+import ./night { Night }
+import ./rack { Rack }
+import ./records { Record }
+import ./ticks { ticks_per_second }
+
+pub type NightNumber = u32
+
+// Customers stop asking when the line is this long. It grows as the diner gets busier.
+const line_at_opening = 2
+const line_at_closing = 6
+
+const shortest_gap = ticks_per_second
+const longest_gap = 4 * ticks_per_second
+
+// A regular is this many times as likely to ask as anyone else.
+const regular_eagerness = 3.0
+const chance_of_favorite = 0.85
+
+// Other customers often want a song that they've just heard somebody ask for.
+const chance_of_copying = 0.35
+
+pub type Game {
+  pub readonly number: NightNumber,
+  pub night: Night,
+  rng: Rng,
+  next_request_in: Size = 0,
+}
+
+pub fn Game.new(number: NightNumber) -> Game {
+  var rng = random.new(number), stock = Rack.in_order()
+  stock.shuffle(edit rng)
+  Game { number, night: Night.new(stock), rng }
+}
+
+pub fn Game.tick(edit self) {
+  claim if old @night.is_closed() { @night == old @night }
+
+  if @next_request_in > 0 {
+    @next_request_in -= 1
+  } else if next_request(@night, edit @rng) is some((customer, record)) {
+    @night.ask(customer, record)
+    @next_request_in = @rng.between(shortest_gap, longest_gap)
+  }
+
+  @night.tick()
+}
+
+fn longest_line(minute: Int) -> Int {
+  line_at_opening + (line_at_closing - line_at_opening + 1) * minute / closing_minute
+}
+
+// Customers ask for one song at a time, and never for the one on the turntable.
+fn next_request(night: Night, edit rng: Rng) -> (Customer, Record)? {
+  waiting = night.requests.waiting
+  if waiting.size >= longest_line(night.minute()) { return none }
+
+  idle = Customer.all.filter(customer => {
+    customer.is_in(night.minute()) and not waiting.any(request => request.customer == customer)
+  })
+
+  eagerness = idle.map(customer => if customer.favorite is none { 1.0 } else { regular_eagerness })
+  customer = idle[try rng.weighted(eagerness)]
+
+  record = try match customer.favorite {
+    some(favorite) if rng.chance(chance_of_favorite) => some(favorite)
+    none if rng.chance(chance_of_copying) => rng.choice(waiting)?.record
+    else => rng.choice(Record.all)
+  }
+
+  if record == night.jukebox.rack.turntable { none } else { (customer, record) }
+}
