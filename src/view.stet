@@ -1,6 +1,7 @@
 // What the screen shows, and what each key does.
 import extra/term_ui as ui
 import extra/tui { Frame, Key }
+import ./diner_view
 import ./game { Game }
 import ./machine_view
 import ./stage { Ink }
@@ -24,6 +25,7 @@ fn is_any_pressed(keys: [Key]) -> Bool { keys.any(key => ui.is_pressed(key)) }
 
 fn draw(edit frame: Frame, game: Game) {
   machine_view.draw(edit frame, game.night)
+  diner_view.draw(edit frame, game.night)
   help = "← → drive   ↓ brake   Space brake and grab, file or play   q quit"
   stage.put_centered(edit frame, stage.rows - 1, help, Ink.muted.style())
 }

@@ -1,4 +1,5 @@
 import ./arm { Dock }
+import ./records { Record }
 
 const left = "\x1b[D"
 const right = "\x1b[C"
@@ -64,4 +65,59 @@ test "the marker and the arm line up with the record that Space then grabs" {
   player.wait(1s)
   expect column_of(player.screen(), "╘N╛") == column_of(screen, "▐N▌")
   expect not player.screen().contains("▐N▌")
+}
+
+fn Player.slot_of(self, record: Record) -> Dock {
+  :slot(@game.night.jukebox.rack.slot_of(record) else panic("it's in the rack"))
+}
+
+// Whether some row has all of these on it.
+fn has_row(screen: Str, parts: [Str]) -> Bool {
+  screen.lines().any(line => parts.all(part => line.contains(part)))
+}
+
+// On night 1, the first requests are Duke's for H and Mabel's for C.
+test "playing the second request first pays its tip, and lowers the first one's" {
+  var player = Player.new()
+  player.wait(5s)
+  expect has_row(player.screen(), ["1 Duke", " H ", "Hubcap Hop", "$1.00"])
+  expect has_row(player.screen(), ["2 Mabel", " C ", "Cherry Cola Kiss", "$1.00"])
+
+  player.press_at(player.slot_of(:cherry_cola), " ")
+  player.press_at(:turntable, " ")
+  player.wait(2s)
+  expect has_row(player.screen(), ["♪ Cherry Cola Kiss", "Mabel tips $1.00"])
+  expect has_row(player.screen(), ["Tips $1.00", "Wrong songs 0"])
+  expect has_row(player.screen(), ["1 Duke", "1× $0.70"])
+  expect player.screen().contains("File A in an empty slot.")
+}
+
+test "a wrong song is warned of, and then counted" {
+  var player = Player.new()
+  player.press_at(player.slot_of(:one_shake), " ")
+  player.press_at(:turntable, " ")
+  expect player.screen().contains("O is cued, but nobody has asked for it!")
+
+  player.wait(10s)
+  expect player.screen().contains("Nobody asked for this!")
+  expect has_row(player.screen(), ["Tips $0.00", "Silence 0.0s", "Wrong songs 1"])
+}
+
+test "silence and a crash are both announced" {
+  var player = Player.new()
+  player.wait(14s)
+  expect player.screen().contains("SILENCE!") and player.screen().contains("Silence 2.0s")
+
+  player.press(left)
+  player.wait(1s)
+  expect player.screen().contains("CLANG!")
+}
+
+test "the board says which regulars are in, and who is still to come" {
+  var player = Player.new()
+  while player.game.night.minute() < 100 { player.game.tick() }
+  screen = player.screen()
+  expect screen.contains("9:40 pm") and has_row(screen, ["Mabel  ♥ C  done asking"])
+  expect has_row(screen, ["Hank   ♥ K  until 11:30"])
+    and has_row(screen, ["Otis   ♥ P  due at 10:30"])
 }
