@@ -27,7 +27,7 @@ pub fn draw(edit frame: Frame, night: Night) {
   draw_turntable(edit frame, night)
   draw_rack(edit frame, night)
   draw_rail(edit frame, night.jukebox)
-  draw_marker(edit frame, night)
+  if not night.is_closed() { draw_marker(edit frame, night) }
   draw_arm(edit frame, night)
 }
 
@@ -35,9 +35,12 @@ fn column_at(position: Position) -> Int {
   leftmost_arm_column + ((position - left_bumper) * columns_per_slot + slot_width / 2) / slot_width
 }
 
-// Whether a regular who is here, or is still to come, loves this record.
+// Whether a regular who is here, or is still to come, loves this record. At closing time, they all
+// count, to show where the favorites ended up.
 fn is_loved(record: Record, night: Night) -> Bool {
-  Customer.all.any(customer => customer.favorite == record and night.minute() < customer.leaves)
+  Customer.all.any(customer => {
+    customer.favorite == record and (night.minute() < customer.leaves or night.is_closed())
+  })
 }
 
 fn record_ink(record: Record, night: Night) -> Ink {

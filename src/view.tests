@@ -1,5 +1,8 @@
 import ./arm { Dock }
+import ./autopilot
+import ./customers { closing_minute }
 import ./records { Record }
+import ./wording { money, seconds }
 
 const left = "\x1b[D"
 const right = "\x1b[C"
@@ -120,4 +123,43 @@ test "the board says which regulars are in, and who is still to come" {
   expect screen.contains("9:40 pm") and has_row(screen, ["Mabel  ♥ C  done asking"])
   expect has_row(screen, ["Hank   ♥ K  until 11:30"])
     and has_row(screen, ["Otis   ♥ P  due at 10:30"])
+}
+
+fn Player.at_closing() -> Player {
+  var player = Player.new()
+  autopilot.play_until(edit player.game, closing_minute, :thoughtful, thinking_ticks: 40)
+  player
+}
+
+test "closing time shows the tally, and every record where it was left" {
+  var player = Player.at_closing()
+  screen = player.screen()
+  night = player.game.night
+  expect has_row(screen, ["Tips", money(night.requests.tips())])
+  expect has_row(screen, ["Silence", seconds(night.silent_ticks), money(-night.silent_ticks / 4)])
+  expect has_row(screen, ["Wrong songs  0", "$0.00"])
+  expect has_row(screen, ["Takings", money(night.requests.tips() - night.silent_ticks / 4)])
+
+  rack = night.jukebox.rack
+  slots = rack.slots.map(held => if held is some(record) { "▐{record.letter}▌" } else { "   " })
+  expect has_row(screen, ["{rack.turntable.letter}", "│{slots.join("")}│"])
+  if rack.gripper is some(record) { expect screen.contains("╘{record.letter}╛") }
+}
+
+test "the keys of play don't disturb the tally" {
+  var player = Player.at_closing()
+  tally = player.screen()
+  player.press("wasd {left}{right}{down}")
+  player.wait(1s)
+  expect player.screen() == tally
+}
+
+test "after closing, r replays the night and Enter begins the next" {
+  (key, number) = each(("r", 1), ("\r", 2))
+  var player = Player.at_closing()
+  player.press(key)
+  expect player.game.night == Game.new(u32(number)).night
+
+  player.wait(1s)
+  expect player.screen().contains("8:01 pm")
 }
