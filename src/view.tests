@@ -143,7 +143,7 @@ test "closing time shows the tally, and every record where it was left" {
   rack = night.jukebox.rack
   slots = rack.slots.map(held => if held is some(record) { "▐{record.letter}▌" } else { "   " })
   expect has_row(screen, ["{rack.turntable.letter}", "│{slots.join("")}│"])
-  if rack.gripper is some(record) { expect screen.contains("╘{record.letter}╛") }
+  expect screen.contains("╘{rack.gripper?.letter else '═'}╛")
 }
 
 test "the keys of play don't disturb the tally" {
