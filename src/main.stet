@@ -6,8 +6,8 @@ import io
 import screen_io { ScreenIo }
 import terminal
 import extra/term_ui as ui
-import ./game { Game, NightNumber }
-import ./view
+import ./game { NightNumber }
+import ./view { App }
 
 // Drive a jukebox's record arm through a busy night.
 data Options {
@@ -23,10 +23,10 @@ const random_nights = 10_000
 const time_to_stop = 5s
 
 // Takes over the terminal, runs the view until it ends, and then puts the terminal back.
-fn run_on_screen(edit game: Game) -> ui.Ending {
+fn run_on_screen(edit app: App) -> ui.Ending {
   (ending, received) = terminal.full_screen(time_to_stop, screen => with ScreenIo = screen.io() {
     ui.run(
-      edit game,
+      edit app,
       ui.Options { uses_mouse: false },
       (edit draft, edit provider) => with ui.View = edit provider { view.show(edit draft) },
     )
@@ -39,8 +39,8 @@ fn run_on_screen(edit game: Game) -> ui.Ending {
 
 fn main() -> u8 {
   options = cli.read<Options>("jukebox") catch e { return cli.report(e) }
-  var game = Game.new(options.night else u32(Random.below(random_nights)))
-  ending = run_on_screen(edit game) catch e {
+  var app = App.new(options.night else u32(Random.below(random_nights)))
+  ending = run_on_screen(edit app) catch e {
     return io.report(1, "jukebox: can't use the terminal: {e}")
   }
 

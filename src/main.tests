@@ -13,7 +13,7 @@ with Env = FakeEnv.new(),
 test "q quits, and the terminal is put back" {
   // If the q were lost, the program would rightly keep running.
   run_as_written()
-  Stdin.after(1s, "d")
+  Stdin.after(1s, " d")
   Stdin.after(2s, "q")
   expect main() == 0 and Terminal.mode is :normal
   expect Stdout.out.contains("►")
@@ -35,4 +35,21 @@ test "the terminal is put back after SIGTERM" {
 test "it says so if there's no terminal" {
   Terminal.attached = false
   expect main() == 1 and Log.lines.any(line => line.contains("can't use the terminal"))
+}
+
+test "a night that's left to itself ends in a tally of silence" {
+  set_time_limit(120s)
+  run_as_written()
+  Env.arguments = ["--night", "4294967295"]
+  Stdin.after(1s, " ")
+  Stdin.after(5m, "\r")
+  Stdin.after(6m, "q")
+  expect main() == 0
+  expect Stdout.out.contains("CLOSING TIME, NIGHT 4294967295") and Stdout.out.contains("228.0s")
+  expect Stdout.out.contains("Night 0")
+}
+
+test "a night's number has to be in range" {
+  Env.arguments = ["--night", each("-1", "4294967296", "friday")]
+  expect main() == 2 and Terminal.mode is :normal
 }

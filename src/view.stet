@@ -3,19 +3,47 @@ import extra/term_ui as ui
 import extra/tui { Frame, Key }
 import ./closing_view
 import ./diner_view
-import ./game { Game }
+import ./game { Game, NightNumber }
+import ./help_view
 import ./machine_view
 import ./stage { Ink }
 import ./ticks { tick_length }
 
+// A night waits for the player before it begins.
+pub type App { game: Game, is_paused: Bool = true }
+
+pub fn App.new(number: NightNumber) -> App { App { game: Game.new(number) } }
+
 // This runs again after every key or timer, so the state changes only inside a handler.
-pub fn show(edit game: Game) {
-  if game.night.is_closed() { offer_another_night(edit game) } else { play(edit game) }
+pub fn show(edit app: App) {
   if ui.is_pressed(:char('q')) { ui.quit() }
 
-  ui.canvas((edit screen) => {
-    stage.draw_centered(edit screen, (edit frame) => draw(edit frame, game))
+  ui.with_size((columns, rows) => {
+    // The night stands still while the player can't see all of it.
+    if columns < stage.columns or rows < stage.rows {
+      return ui.text(
+        "The jukebox needs a terminal of {stage.columns} by {stage.rows}, and this is {columns} by {rows}. Enlarge it, or press q to quit."
+      )
+    }
+
+    handle_events(edit app)
+    ui.canvas(
+      (edit screen) => stage.draw_centered(edit screen, (edit frame) => draw(edit frame, app))
+    )
   })
+}
+
+fn handle_events(edit app: App) {
+  if app.game.night.is_closed() {
+    // Neither of these keys is used in play, so a late press can't dismiss the tally.
+    if ui.is_pressed(:enter) { app = App.new(app.game.number +% 1) }
+    if ui.is_pressed(:char('r')) { app = App.new(app.game.number) }
+  } else if app.is_paused {
+    if is_any_pressed([:enter, :char(' '), :char('p')]) { app.is_paused = false }
+  } else {
+    if is_any_pressed([:char('p'), :escape]) { app.is_paused = true }
+    play(edit app.game)
+  }
 }
 
 fn play(edit game: Game) {
@@ -26,25 +54,29 @@ fn play(edit game: Game) {
   if ui.every("tick", tick_length) { game.tick() }
 }
 
-// None of these keys is used in play, so a late press can't dismiss the tally.
-fn offer_another_night(edit game: Game) {
-  if ui.is_pressed(:enter) { game = Game.new(game.number +% 1) }
-  if ui.is_pressed(:char('r')) { game = Game.new(game.number) }
-}
-
 fn is_any_pressed(keys: [Key]) -> Bool { keys.any(key => ui.is_pressed(key)) }
 
-fn draw(edit frame: Frame, game: Game) {
-  machine_view.draw(edit frame, game.night)
-  if game.night.is_closed() {
-    closing_view.draw(edit frame, game)
-    put_help(edit frame, "Enter next night   r replay this night   q quit")
+fn draw(edit frame: Frame, app: App) {
+  night = app.game.night
+  machine_view.draw(edit frame, night)
+  if night.is_closed() {
+    closing_view.draw(edit frame, app.game)
+    put_keys(edit frame, "Enter next night   r replay this night   q quit")
+  } else if not app.is_paused {
+    diner_view.draw(edit frame, night)
+    put_keys(
+      edit frame,
+      "← → drive   ↓ brake   Space brake and grab, file or play   p pause   q quit",
+    )
+  } else if night.ticks == 0 {
+    help_view.draw(edit frame, "Night {app.game.number}")
+    put_keys(edit frame, "Space open the diner   q quit")
   } else {
-    diner_view.draw(edit frame, game.night)
-    put_help(edit frame, "← → drive   ↓ brake   Space brake and grab, file or play   q quit")
+    help_view.draw(edit frame, "Paused")
+    put_keys(edit frame, "Space carry on   q quit")
   }
 }
 
-fn put_help(edit frame: Frame, help: Str) {
-  stage.put_centered(edit frame, stage.rows - 1, help, Ink.muted.style())
+fn put_keys(edit frame: Frame, keys: Str) {
+  stage.put_centered(edit frame, stage.rows - 1, keys, Ink.muted.style())
 }

@@ -9,16 +9,22 @@ const right = "\x1b[C"
 const down = "\x1b[B"
 
 // Runs the view with no terminal.
-type Player { game: Game, session: ui.Session }
+type Player { app: App, session: ui.Session }
 
-fn Player.new() -> Player {
-  var player = Player { game: Game.new(1), session: ui.Session.new((80, 24)) }
+fn Player.before_opening() -> Player {
+  var player = Player { app: App.new(1), session: ui.Session.new((80, 24)) }
   _ = player.screen()
   player
 }
 
+fn Player.new() -> Player {
+  var player = Player.before_opening()
+  player.press(" ")
+  player
+}
+
 fn Player.screen(edit self) -> Text {
-  @session.render((edit provider) => with ui.View = edit provider { show(edit @game) }).text()
+  @session.render((edit provider) => with ui.View = edit provider { show(edit @app) }).text()
 }
 
 fn Player.press(edit self, keys: Str) {
@@ -34,8 +40,8 @@ fn Player.wait(edit self, time: Duration) {
 }
 
 fn Player.press_at(edit self, dock: Dock, keys: Str) {
-  @press(if dock.position() < @game.night.jukebox.arm.position { left } else { right })
-  while @game.night.jukebox.arm.landing() != dock { @wait(tick_length) }
+  @press(if dock.position() < @app.game.night.jukebox.arm.position { left } else { right })
+  while @app.game.night.jukebox.arm.landing() != dock { @wait(tick_length) }
   @press(keys)
   @wait(1500ms)
 }
@@ -50,15 +56,15 @@ test "the arrows and the letters both work the motor" {
   (keys, motor) = each((left, "left"), ("a", "left"), (right, "right"), ("d", "right"))
   var player = Player.new()
   player.press(keys)
-  expect player.game.night.jukebox.arm.motor.name == motor
+  expect player.app.game.night.jukebox.arm.motor.name == motor
 
   player.press(each(down, "s"))
-  expect player.game.night.jukebox.arm.motor is :brake
+  expect player.app.game.night.jukebox.arm.motor is :brake
 }
 
 test "the marker and the arm line up with the record that Space then grabs" {
   var player = Player.new()
-  slot = player.game.night.jukebox.rack.slot_of(:nickel) else panic("it's in the rack")
+  slot = player.app.game.night.jukebox.rack.slot_of(:nickel) else panic("it's in the rack")
   player.press_at(:slot(slot), down)
   screen = player.screen()
   expect column_of(screen, "▲") == column_of(screen, "▐N▌").map(column => column + 1)
@@ -71,7 +77,7 @@ test "the marker and the arm line up with the record that Space then grabs" {
 }
 
 fn Player.slot_of(self, record: Record) -> Dock {
-  :slot(@game.night.jukebox.rack.slot_of(record) else panic("it's in the rack"))
+  :slot(@app.game.night.jukebox.rack.slot_of(record) else panic("it's in the rack"))
 }
 
 // Whether some row has all of these on it.
@@ -118,7 +124,7 @@ test "silence and a crash are both announced" {
 
 test "the board says which regulars are in, and who is still to come" {
   var player = Player.new()
-  while player.game.night.minute() < 100 { player.game.tick() }
+  while player.app.game.night.minute() < 100 { player.app.game.tick() }
   screen = player.screen()
   expect screen.contains("9:40 pm") and has_row(screen, ["Mabel  ♥ C  done asking"])
   expect has_row(screen, ["Hank   ♥ K  until 11:30"])
@@ -127,14 +133,14 @@ test "the board says which regulars are in, and who is still to come" {
 
 fn Player.at_closing() -> Player {
   var player = Player.new()
-  autopilot.play_until(edit player.game, closing_minute, :thoughtful, thinking_ticks: 40)
+  autopilot.play_until(edit player.app.game, closing_minute, :thoughtful, thinking_ticks: 40)
   player
 }
 
 test "closing time shows the tally, and every record where it was left" {
   var player = Player.at_closing()
   screen = player.screen()
-  night = player.game.night
+  night = player.app.game.night
   expect has_row(screen, ["Tips", money(night.requests.tips())])
   expect has_row(screen, ["Silence", seconds(night.silent_ticks), money(-night.silent_ticks / 4)])
   expect has_row(screen, ["Wrong songs  0", "$0.00"])
@@ -158,8 +164,67 @@ test "after closing, r replays the night and Enter begins the next" {
   (key, number) = each(("r", 1), ("\r", 2))
   var player = Player.at_closing()
   player.press(key)
-  expect player.game.night == Game.new(u32(number)).night
+  expect player.app.game.night == Game.new(u32(number)).night
 
+  player.press(" ")
   player.wait(1s)
   expect player.screen().contains("8:01 pm")
+}
+
+test "the night waits behind its instructions, and the key that opens it does nothing else" {
+  var player = Player.before_opening()
+  player.press(right)
+  player.wait(5s)
+  expect player.screen().contains("Night 1") and player.screen().contains("1. Fetch")
+
+  player.press(each(" ", "\r"))
+  expect player.app.game.night == Game.new(1).night and player.screen().contains("8:00 pm")
+}
+
+test "a pause stops everything, and the night then carries on from there" {
+  var player = Player.new()
+  player.press(right)
+  player.wait(1s)
+  before = player.app.game.night
+
+  player.press("p{left}")
+  player.wait(30s)
+  expect player.app.game.night == before and player.screen().contains("Paused")
+
+  player.press("p")
+  player.wait(1s)
+  expect player.app.game.night.ticks == before.ticks + 40
+}
+
+test "the night stands still while the terminal is too small" {
+  var player = Player.new()
+  player.wait(1s)
+  player.session.resize(each((79, 24), (80, 23), (20, 10)))
+  expect player.screen().contains("The jukebox needs")
+  player.wait(5s)
+  expect player.app.game.night.ticks == 40
+
+  player.session.resize((120, 40))
+  expect column_of(player.screen(), "8:01 pm") == 22
+  player.wait(1s)
+  expect player.app.game.night.ticks == 80
+}
+
+test "q quits at any size" (columns: u8, rows: u8) {
+  var player = Player.new()
+  player.session.resize((columns, rows))
+  player.press("q")
+  expect player.session.has_quit()
+}
+
+test "whatever is pressed, the screen shows each record in exactly one place" (
+  presses: List<(u8, u8)>,
+) {
+  var player = Player.new()
+  for (key, ticks) in presses.first_items(30) {
+    player.press([left, right, down, " ", " ", "p"][key % 6])
+    for _ in 0..ticks % 64 { player.app.game.tick() }
+    machine = player.screen().lines()[3..=10].join("")
+    expect machine.bytes.filter(byte => byte.is_letter()).sorted() == "ABCDEFGHIJKLMNOPQR".bytes
+  }
 }

@@ -28,9 +28,12 @@ fn main() {
   :started(child) = exec.start(program, options) else panic("it didn't start")
   terminal = Exec.stream(child, :input) else panic("it has no terminal")
   var screen = tui.Pane.new(80, 24, 0)
-  wait_for(terminal, edit screen, "q quit")
+  wait_for(terminal, edit screen, "INSIDE THE JUKEBOX")
+  terminal.add(" ".bytes)
+  wait_for(terminal, edit screen, "Requests")
   terminal.add("d".bytes)
   wait_for(terminal, edit screen, "►")
+  wait_for(terminal, edit screen, "Space grabs")
   terminal.add("q".bytes)
 
   // Read to the end, since it can't end while the terminal's buffer is full.
