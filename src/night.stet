@@ -92,8 +92,10 @@ spec fn waiting_for(night: Night, record: Record) -> [Request] {
   night.requests.waiting.filter(request => request.record == record)
 }
 
-// In cents, rounded down.
-pub fn Night.silence_fine(self) -> Int { @silent_ticks * fine_per_silent_second / ticks_per_second }
+// In cents. It rounds up, as the seconds on the screen do, so that the two agree.
+pub fn Night.silence_fine(self) -> Int {
+  (@silent_ticks * fine_per_silent_second).ceil_div(ticks_per_second)
+}
 
 pub fn Night.wrong_song_fine(self) -> Int { @wrong_songs * fine_per_wrong_song }
 

@@ -1,4 +1,5 @@
 import ./arm { Dock, slot_width }
+import ./wording
 
 // Slot 0 holds Blue Plate Boogie, which lasts 10 s, and the opening song lasts 12 s.
 fn quiet_night() -> Night { Night.new(Rack.in_order()) }
@@ -62,4 +63,13 @@ test "the diner closes after four minutes, and then nothing changes" {
   night.use_gripper()
   night.tick()
   expect night == at_closing
+}
+
+test "the fine is a cent for each tenth of a second that the tally shows" {
+  var night = quiet_night()
+  while not night.is_closed() {
+    night.tick()
+    expect wording.seconds(night.silent_ticks)
+      == "{night.silence_fine() / 10}.{night.silence_fine() % 10}s"
+  }
 }

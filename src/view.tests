@@ -141,10 +141,11 @@ test "closing time shows the tally, and every record where it was left" {
   var player = Player.at_closing()
   screen = player.screen()
   night = player.app.game.night
+  fine = night.silent_ticks.ceil_div(4)
   expect has_row(screen, ["Tips", money(night.requests.tips())])
-  expect has_row(screen, ["Silence", seconds(night.silent_ticks), money(-night.silent_ticks / 4)])
+  expect has_row(screen, ["Silence", seconds(night.silent_ticks), money(-fine)])
   expect has_row(screen, ["Wrong songs  0", "$0.00"])
-  expect has_row(screen, ["Takings", money(night.requests.tips() - night.silent_ticks / 4)])
+  expect has_row(screen, ["Takings", money(night.requests.tips() - fine)])
 
   rack = night.jukebox.rack
   slots = rack.slots.map(held => if held is some(record) { "▐{record.letter}▌" } else { "   " })
