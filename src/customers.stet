@@ -18,6 +18,14 @@ pub table Customer | called: Str | favorite: Record? | arrives: Int | leaves: In
 
 pub fn Customer.is_in(self, minute: Int) -> Bool { @arrives <= minute < @leaves }
 
+// The regular who loves this record, if they're in or still to come.
+pub fn fan_of(record: Record, minute: Int) -> Customer? {
+  Customer.all.first_where(customer => customer.favorite == record and minute < customer.leaves)
+}
+
+expect fan_of(:malt_shop, 0) == :rosa and fan_of(:malt_shop, 180) is none
+expect fan_of(:nickel, 0) is none
+
 test "a regular is in from the minute of arriving to the one before leaving" {
   expect not Customer.rosa.is_in(29) and Customer.rosa.is_in(30)
   expect Customer.rosa.is_in(179) and not Customer.rosa.is_in(180)

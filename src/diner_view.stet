@@ -72,6 +72,7 @@ fn hint(night: Night) -> (Text, Ink) {
   }
 
   dock = jukebox.arm.landing() else return ("Too fast to stop!", :red)
+  if jukebox.is_armed and not jukebox.is_cued() { return ("Braking…", :muted) }
 
   if jukebox.rack.gripper is some(held) { return hint_for_holding(held, dock, night) }
   if dock is :slot(slot) and jukebox.rack.slots[slot] is some(record) {
@@ -95,7 +96,10 @@ fn hint_for_holding(held: Record, dock: Dock, night: Night) -> (Text, Ink) {
     :play if is_wanted => ("Space plays {held.letter} next.", :plain)
     :file(_) => ("Space files {held.letter} in this slot.", :plain)
     _ if is_wanted => ("Take {held.letter} to the turntable.", :muted)
-    else => ("File {held.letter} in an empty slot.", :muted)
+    else => match customers.fan_of(held, night.minute()) {
+      some(fan) => ("File {held.letter} close by, since {fan.called} loves it.", :pink)
+      none => ("File {held.letter} in an empty slot.", :muted)
+    }
   }
 }
 

@@ -1,7 +1,7 @@
 // Draws the inside of the jukebox: the turntable, the rack, and the arm on its rail below them.
 import extra/tui { Frame }
 import ./arm { Dock, Position, left_bumper, slot_width }
-import ./customers { Customer }
+import ./customers
 import ./jukebox { Jukebox, reach_ticks }
 import ./night { Night }
 import ./rack { slot_count }
@@ -35,12 +35,9 @@ fn column_at(position: Position) -> Int {
   leftmost_arm_column + ((position - left_bumper) * columns_per_slot + slot_width / 2) / slot_width
 }
 
-// Whether a regular who is here, or is still to come, loves this record. At closing time, they all
-// count, to show where the favorites ended up.
+// At closing time every favorite has its heart again, to show where they ended up.
 fn is_loved(record: Record, night: Night) -> Bool {
-  Customer.all.any(customer => {
-    customer.favorite == record and (night.minute() < customer.leaves or night.is_closed())
-  })
+  customers.fan_of(record, if night.is_closed() { 0 } else { night.minute() }) is not none
 }
 
 fn record_ink(record: Record, night: Night) -> Ink {

@@ -229,3 +229,20 @@ test "whatever is pressed, the screen shows each record in exactly one place" (
     expect machine.bytes.filter(byte => byte.is_letter()).sorted() == "ABCDEFGHIJKLMNOPQR".bytes
   }
 }
+
+test "the hint follows a grab through, and says whose favorite is in the gripper" {
+  var player = Player.new()
+  slot = player.slot_of(:pompadour)
+  player.press(right)
+  while player.app.game.night.jukebox.arm.landing() != slot { player.wait(tick_length) }
+  expect player.screen().contains("Space grabs P, Pompadour Stomp.")
+
+  player.press(" ")
+  expect player.screen().contains("Braking…")
+
+  player.wait(1500ms)
+  expect player.screen().contains("Space files P in this slot.")
+
+  player.press_at(:turntable, down)
+  expect player.screen().contains("File P close by, since Otis loves it.")
+}
