@@ -50,6 +50,8 @@ pub fn Jukebox.action_at(self, dock: Dock) -> Action {
 
 // Driving or braking calls off whatever the gripper was about to do.
 pub fn Jukebox.drive(edit self, motor: Motor) {
+  claim @rack == old @rack and @song_left == old @song_left
+
   @arm.set_motor(motor)
   @is_armed = false
 }
@@ -57,6 +59,8 @@ pub fn Jukebox.drive(edit self, motor: Motor) {
 // Brakes, and has the gripper act wherever the arm parks. That's ignored in the middle of a reach,
 // so that a double tap doesn't put back the record that was just grabbed.
 pub fn Jukebox.use_gripper(edit self) {
+  claim @rack == old @rack and @song_left == old @song_left
+
   @arm.set_motor(:brake)
   if @reaching_for == 0 { @is_armed = true }
 }
@@ -64,6 +68,7 @@ pub fn Jukebox.use_gripper(edit self) {
 // Returns the record that started to play, if one did.
 pub fn Jukebox.tick(edit self) -> Record? {
   // A song is never cut short, and a cued record follows it with no gap.
+  claim if result is some(record) { @song_left == record.seconds * ticks_per_second }
   claim if old @song_left > 1 { result is none and @song_left == old @song_left - 1 }
   claim if (old self).is_cued() {
     not @is_silent() and if old @song_left > 1 { @is_cued() } else { result == old @rack.gripper }

@@ -40,18 +40,22 @@ pub fn Night.is_closed(self) -> Bool { @ticks >= closing_tick }
 pub fn Night.ask(edit self, customer: Customer, record: Record) {
   require record != @jukebox.rack.turntable
   claim if (old self).is_closed() { self == old self }
+  claim self == Night { ..old self, requests: @requests }
+    and @requests.served == old @requests.served
 
   if not @is_closed() { @requests.add(customer, record) }
 }
 
 pub fn Night.drive(edit self, motor: Motor) {
   claim if (old self).is_closed() { self == old self }
+  claim self == Night { ..old self, jukebox: @jukebox }
 
   if not @is_closed() { @jukebox.drive(motor) }
 }
 
 pub fn Night.use_gripper(edit self) {
   claim if (old self).is_closed() { self == old self }
+  claim self == Night { ..old self, jukebox: @jukebox }
 
   if not @is_closed() { @jukebox.use_gripper() }
 }
