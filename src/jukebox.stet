@@ -62,7 +62,7 @@ pub fn Jukebox.use_gripper(edit self) {
   claim @rack == old @rack and @song_left == old @song_left
 
   @arm.set_motor(:brake)
-  if @reaching_for == 0 { @is_armed = true }
+  if @reaching_for == 0 and not @arm.is_jammed() { @is_armed = true }
 }
 
 // Returns the record that started to play, if one did.

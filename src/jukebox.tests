@@ -99,3 +99,12 @@ test "a crash calls off the gripper" {
   jukebox.use_gripper()
   expect jukebox.wait(20 * ticks_per_second).is_empty() and jukebox.arm.parked_at() == :turntable
 }
+
+test "the gripper ignores its key to the very end of a jam" {
+  var jukebox = stocked()
+  jukebox.use_gripper_at(:slot(0))
+  jukebox.drive(:left)
+  while jukebox.arm.jammed_for != 1 { _ = jukebox.tick() }
+  jukebox.use_gripper()
+  expect jukebox.wait(20 * ticks_per_second).is_empty()
+}
