@@ -5,6 +5,7 @@ import ./customers { Customer, closing_minute }
 import ./night { Night }
 import ./rack { Rack }
 import ./records { Record }
+import ./rules
 import ./ticks { ticks_per_second }
 
 pub type NightNumber = u32
@@ -37,7 +38,13 @@ pub fn Game.new(number: NightNumber) -> Game {
 }
 
 pub fn Game.tick(edit self) {
-  claim if old @night.is_closed() { @night == old @night }
+  claim if old @night.is_closed() {
+    @night == old @night
+  } else {
+    @night.ticks == old @night.ticks + 1
+  }
+
+  claim rules.are_kept(old @night, @night)
 
   if @next_request_in > 0 {
     @next_request_in -= 1

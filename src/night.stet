@@ -5,6 +5,7 @@ import ./jukebox { Jukebox }
 import ./rack { Rack }
 import ./records { Record }
 import ./requests { Request, Requests }
+import ./rules
 import ./ticks { ticks_per_second }
 
 // A minute in the diner takes a second to play.
@@ -28,6 +29,7 @@ pub type Night {
 }
   // Nobody is left waiting for the record that's on the turntable.
   claim every request in @requests.waiting { request.record != @jukebox.rack.turntable }
+  claim every method { rules.are_kept(old self, self) }
 
 pub fn Night.new(take rack: Rack) -> Night {
   Night { jukebox: Jukebox.new(rack), requests: Requests.new() }

@@ -6,6 +6,7 @@ import ./diner_view
 import ./game { Game, NightNumber }
 import ./help_view
 import ./machine_view
+import ./rules
 import ./stage { Ink }
 import ./ticks { tick_length }
 
@@ -16,6 +17,8 @@ pub fn App.new(number: NightNumber) -> App { App { game: Game.new(number) } }
 
 // This runs again after every key or timer, so the state changes only inside a handler.
 pub fn show(edit app: App) {
+  claim if not old app.game.night.is_closed() { rules.are_kept(old app.game.night, app.game.night) }
+
   if ui.is_pressed(:char('q')) { ui.quit() }
 
   ui.with_size((columns, rows) => {

@@ -1,0 +1,29 @@
+// The rules in NOTES.md, as comparisons of a night before and after one step, such as a key or a
+// tick. Night, Game and the view each claim them, so no layer can undo what the one below it keeps.
+// They read fields, and call as little of the game's own code as they can.
+import ./night { Night }
+
+pub spec fn are_kept(before: Night, after: Night) -> Bool {
+  keeps_time(before, after) and plays_songs_in_full(before, after)
+}
+
+spec fn elapsed(before: Night, after: Night) -> Int { after.ticks - before.ticks }
+
+spec fn starts_song(before: Night, after: Night) -> Bool {
+  after.jukebox.rack.turntable != before.jukebox.rack.turntable
+}
+
+// A step takes at most one tick, and nothing changes after four minutes of 40 ticks a second.
+spec fn keeps_time(before: Night, after: Night) -> Bool {
+  if before.ticks >= 4 * 60 * 40 { after == before } else { 0 <= elapsed(before, after) <= 1 }
+}
+
+// A song runs down with the clock, and the next starts from its beginning once that one is over.
+spec fn plays_songs_in_full(before: Night, after: Night) -> Bool {
+  left = max(before.jukebox.song_left - elapsed(before, after), 0)
+  if starts_song(before, after) {
+    left == 0 and after.jukebox.song_left == after.jukebox.rack.turntable.seconds * 40
+  } else {
+    after.jukebox.song_left == left
+  }
+}
