@@ -30,6 +30,7 @@ pub type Night {
   // Nobody is left waiting for the record that's on the turntable.
   claim every request in @requests.waiting { request.record != @jukebox.rack.turntable }
   claim every method { rules.are_kept(old self, self) }
+  claim every method except [drive] { rules.keeps_cue(old self, self) }
 
 pub fn Night.new(take rack: Rack) -> Night {
   Night { jukebox: Jukebox.new(rack), requests: Requests.new() }
@@ -51,6 +52,7 @@ pub fn Night.ask(edit self, customer: Customer, record: Record) {
 pub fn Night.drive(edit self, motor: Motor) {
   claim if (old self).is_closed() { self == old self }
   claim self == Night { ..old self, jukebox: @jukebox }
+  claim @is_closed() or not @jukebox.is_armed
 
   if not @is_closed() { @jukebox.drive(motor) }
 }
@@ -58,6 +60,11 @@ pub fn Night.drive(edit self, motor: Motor) {
 pub fn Night.use_gripper(edit self) {
   claim if (old self).is_closed() { self == old self }
   claim self == Night { ..old self, jukebox: @jukebox }
+
+  // At the turntable, this cues whatever the gripper holds.
+  claim if not @is_closed() and old @jukebox.arm.parked_at() == :turntable {
+    @jukebox.reaching_for > 0 or rules.cued_record(self) == old @jukebox.rack.gripper
+  }
 
   if not @is_closed() { @jukebox.use_gripper() }
 }

@@ -2,6 +2,7 @@
 // tick. Night, Game and the view each claim them, so no layer can undo what the one below it keeps.
 // They read fields, and call as little of the game's own code as they can.
 import ./night { Night }
+import ./records { Record }
 
 pub spec fn are_kept(before: Night, after: Night) -> Bool {
   keeps_time(before, after) and plays_songs_in_full(before, after)
@@ -26,4 +27,22 @@ spec fn plays_songs_in_full(before: Night, after: Night) -> Bool {
   } else {
     after.jukebox.song_left == left
   }
+}
+
+// A cue stands until the song ends, and then its record plays with no gap. This isn't one of
+// `are_kept`, because a step in which the player drives or brakes calls the cue off.
+pub spec fn keeps_cue(before: Night, after: Night) -> Bool {
+  record = cued_record(before) else return true
+  if elapsed(before, after) == 1 and before.jukebox.song_left <= 1 {
+    after.jukebox.rack.turntable == record and after.jukebox.song_left > 0
+  } else {
+    cued_record(after) == record
+  }
+}
+
+// The record in an armed gripper, if the arm is standing at the turntable.
+pub spec fn cued_record(night: Night) -> Record? {
+  arm = night.jukebox.arm
+  is_standing = arm.position == 0 and arm.speed == 0 and arm.motor is :brake and arm.jammed_for == 0
+  if is_standing and night.jukebox.is_armed { night.jukebox.rack.gripper } else { none }
 }

@@ -17,7 +17,14 @@ pub fn App.new(number: NightNumber) -> App { App { game: Game.new(number) } }
 
 // This runs again after every key or timer, so the state changes only inside a handler.
 pub fn show(edit app: App) {
-  claim if not old app.game.night.is_closed() { rules.are_kept(old app.game.night, app.game.night) }
+  spec before = old app.game.night
+  claim if not before.is_closed() { rules.are_kept(before, app.game.night) }
+  claim if not before.is_closed() and old app.is_paused { app.game.night == before }
+
+  // Only a key that drives or brakes calls off a cue. A second Space doesn't, and nor does a pause.
+  claim if not before.is_closed() and not rules.keeps_cue(before, app.game.night) {
+    any ui.is_pressed(key) returned true { works_motor(key) }
+  }
 
   if ui.is_pressed(:char('q')) { ui.quit() }
 
@@ -34,6 +41,10 @@ pub fn show(edit app: App) {
       (edit screen) => stage.draw_centered(edit screen, (edit frame) => draw(edit frame, app))
     )
   })
+}
+
+spec fn works_motor(key: Key) -> Bool {
+  key is :left | :right | :down | :char('a') | :char('d') | :char('s')
 }
 
 fn handle_events(edit app: App) {

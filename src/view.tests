@@ -101,6 +101,39 @@ test "playing the second request first pays its tip, and lowers the first one's"
   expect player.screen().contains("File A in an empty slot.")
 }
 
+// Has Mabel's request waiting at the turntable, a few seconds before the opening song ends.
+fn Player.with_cue() -> Player {
+  var player = Player.new()
+  player.press_at(player.slot_of(:cherry_cola), " ")
+  player.press_at(:turntable, " ")
+  expect player.screen().contains("C is cued, and plays when this song ends.")
+  player
+}
+
+fn Player.wait_for_song_to_end(edit self) { @wait(tick_length * @app.game.night.jukebox.song_left) }
+
+test "a cue stands through a second Space, a pause, a stray key and a small terminal" {
+  var player = Player.with_cue()
+  player.press(each(" ", "w", "\x1b[A", "pp", "p{left}{down} ", "xr\r"))
+  player.session.resize((20, 10))
+  player.wait(1s)
+  player.session.resize((80, 24))
+  expect player.screen().contains("C is cued")
+
+  player.wait_for_song_to_end()
+  expect has_row(player.screen(), ["♪ Cherry Cola Kiss", " 8.0s"])
+  expect player.screen().contains("Silence 0.0s")
+}
+
+test "driving or braking calls off a cue, even if the arm stays at the turntable" {
+  var player = Player.with_cue()
+  player.press(each(down, "s", "a{down}", "d{down}"))
+  expect player.screen().contains("Space plays C next.")
+
+  player.wait_for_song_to_end()
+  expect player.screen().contains("SILENCE!")
+}
+
 test "a wrong song is warned of, and then counted" {
   var player = Player.new()
   player.press_at(player.slot_of(:one_shake), " ")
