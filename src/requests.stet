@@ -38,6 +38,16 @@ pub type Requests {
   claim every request in @waiting {
     request.passed_over == @served.count(other => other.number > request.number)
   }
+  // That count never changes once the request is served.
+  claim every at, request in @served { request.passed_over == later_than(request, @served[..at]) }
+  // The line is in the order that its requests were made.
+  claim is_oldest_first(@waiting)
+  // Each request that was ever made is either waiting or served, and only once.
+  claim every number in 0..@waiting.size + @served.size {
+    @waiting.count(request => request.number == number)
+        + @served.count(request => request.number == number)
+      == 1
+  }
   // A new request is later than all of the others.
   claim every request in @waiting { request.number < @waiting.size + @served.size }
   claim every request in @served { request.number < @waiting.size + @served.size }
@@ -74,8 +84,36 @@ pub fn Requests.play(edit self, record: Record) -> List<Request> {
     Request { ..request, passed_over: request.passed_over + ahead }
   })
 
+  proof counts_hold_after_serving(@served, answered)
   @served.extend(answered)
   answered
+}
+
+// Requests that are served together go in order, so none has a later one ahead of it in the batch.
+proof fn counts_hold_after_serving(served: [Request], batch: [Request]) {
+  require every at, request in served { request.passed_over == later_than(request, served[..at]) }
+  require every request in batch { request.passed_over == later_than(request, served) }
+  require is_oldest_first(batch)
+  claim every at, request in served + batch {
+    request.passed_over == later_than(request, (served + batch)[..at])
+  } by {
+    if at < served.size {
+      prove (served + batch)[..at] == served[..at]
+    } else {
+      prove (served + batch)[..at] == served + batch[..at - served.size]
+      prove later_than(request, batch[..at - served.size]) == 0
+    }
+  }
+}
+
+spec fn later_than(request: Request, others: [Request]) -> Int {
+  others.count(other => other.number > request.number)
+}
+
+spec fn is_oldest_first(line: [Request]) -> Bool {
+  every later in 0..line.size {
+    every earlier in 0..later { line[earlier].number < line[later].number }
+  }
 }
 
 spec fn as_made(request: Request) -> Request { Request { ..request, passed_over: 0 } }
