@@ -33,6 +33,11 @@ pub type Night {
   claim every method except [drive] { rules.keeps_cue(old self, self) }
 
 pub fn Night.new(take rack: Rack) -> Night {
+  // A night begins with a clean tally, an empty line and a whole song.
+  claim result.ticks == 0 and result.silent_ticks == 0 and result.wrong_songs == 0
+  claim result.requests.waiting.is_empty() and result.requests.served.is_empty()
+  claim result.jukebox.song_left == rack.turntable.seconds * ticks_per_second
+
   Night { jukebox: Jukebox.new(rack), requests: Requests.new() }
 }
 

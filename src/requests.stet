@@ -116,7 +116,7 @@ spec fn is_oldest_first(line: [Request]) -> Bool {
   }
 }
 
-spec fn as_made(request: Request) -> Request { Request { ..request, passed_over: 0 } }
+pub spec fn as_made(request: Request) -> Request { Request { ..request, passed_over: 0 } }
 
 // The position in line of the first request for this record, counting from 0.
 pub fn Requests.place_of(self, record: Record) -> Size? {

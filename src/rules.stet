@@ -3,9 +3,13 @@
 // They read fields, and call as little of the game's own code as they can.
 import ./night { Night }
 import ./records { Record }
+import ./requests { as_made }
 
 pub spec fn are_kept(before: Night, after: Night) -> Bool {
-  keeps_time(before, after) and plays_songs_in_full(before, after)
+  keeps_time(before, after)
+    and plays_songs_in_full(before, after)
+    and serves_whoever_waited(before, after)
+    and keeps_honest_tally(before, after)
 }
 
 spec fn elapsed(before: Night, after: Night) -> Int { after.ticks - before.ticks }
@@ -27,6 +31,30 @@ spec fn plays_songs_in_full(before: Night, after: Night) -> Bool {
   } else {
     after.jukebox.song_left == left
   }
+}
+
+// A song serves all who were waiting for it and nobody else, and the others keep their places. A
+// request may be made in the same step, so it may follow those in either list.
+spec fn serves_whoever_waited(before: Night, after: Night) -> Bool {
+  (was, now) = (before.requests, after.requests)
+  if not starts_song(before, after) {
+    return now.served == was.served and was.waiting.is_prefix_of(now.waiting)
+  }
+
+  song = after.jukebox.rack.turntable
+  answered = was.waiting.filter(request => request.record == song)
+  others = was.waiting.filter(request => request.record != song)
+  (was.served + answered).is_prefix_of(now.served)
+    and others.map(as_made).is_prefix_of(now.waiting.map(as_made))
+    and every at in was.served.size..now.served.size { now.served[at].record == song }
+}
+
+// Silence is time that begins with no song, and a wrong song is one that serves nobody.
+spec fn keeps_honest_tally(before: Night, after: Night) -> Bool {
+  silence = if before.jukebox.song_left == 0 { elapsed(before, after) } else { 0 }
+  serves_nobody = after.requests.served.size == before.requests.served.size
+  after.silent_ticks == before.silent_ticks + silence
+    and after.wrong_songs == before.wrong_songs + Int(starts_song(before, after) and serves_nobody)
 }
 
 // A cue stands until the song ends, and then its record plays with no gap. This isn't one of
