@@ -68,6 +68,19 @@ pub fn Arm.parked_at(self) -> Dock? {
   if is_resting and @position == dock.position() { dock } else { none }
 }
 
+// How long a braking arm needs to park at `dock`: any jam, then the slide, and then the creep.
+pub spec fn Arm.ticks_to_park(self, dock: Dock) -> Int {
+  creep = (dock.position() - @position - braking_distance(@speed)).abs()
+  @jammed_for + @speed.abs().ceil_div(braking) + creep.ceil_div(creep_speed)
+}
+
+// The arm is parked when that count runs out, which is within 1.2 s of the end of any jam.
+pub proof fn parks_in_time(arm: Arm, dock: Dock) {
+  require arm.motor is :brake and arm.landing() == dock
+  claim (arm.ticks_to_park(dock) == 0) == (arm.parked_at() == dock)
+  claim 0 <= arm.ticks_to_park(dock) - arm.jammed_for <= 48
+}
+
 // A jammed arm doesn't respond.
 pub fn Arm.set_motor(edit self, motor: Motor) {
   claim @landing() == (old self).landing()
@@ -76,9 +89,16 @@ pub fn Arm.set_motor(edit self, motor: Motor) {
 }
 
 pub fn Arm.tick(edit self) {
+  claim -top_speed <= @position - old @position <= top_speed
+
   // While the brake is on, the marker stays where it is, and the arm doesn't crash.
   claim if old @motor is :brake and (old self).landing() is some(dock) {
     @motor is :brake and @landing() == dock and @jammed_for <= old @jammed_for
+  }
+
+  // It comes one tick closer to parking there.
+  claim if old @motor is :brake and (old self).landing() is some(dock) {
+    @ticks_to_park(dock) == max((old self).ticks_to_park(dock) - 1, 0)
   }
 
   if @is_jammed() {

@@ -44,7 +44,7 @@ pub fn Game.tick(edit self) {
     @night.ticks == old @night.ticks + 1
   }
 
-  claim rules.are_kept(old @night, @night) and rules.keeps_cue(old @night, @night)
+  claim rules.are_kept(old @night, @night) and rules.orders_stand(old @night, @night)
 
   if @next_request_in > 0 {
     @next_request_in -= 1

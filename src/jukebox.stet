@@ -1,5 +1,5 @@
 // The machine: the arm moves records around the rack while the turntable plays.
-import ./arm { Arm, Dock, Motor }
+import ./arm { Arm, Dock, Motor, top_speed }
 import ./rack { Rack, Slot }
 import ./records { Record }
 import ./ticks { ticks_per_second }
@@ -19,6 +19,20 @@ pub type Jukebox {
   pub readonly is_armed: Bool = false,
   pub readonly reaching_for: Size = 0,
 }
+  // The gripper is never armed during a jam or a reach, and the arm stands at a dock for a reach.
+  claim if @is_armed {
+    @arm.jammed_for == 0 and @reaching_for == 0 and @arm.motor is :brake
+  }
+  claim if @reaching_for > 0 {
+    @arm.speed == 0
+      and @arm.jammed_for == 0
+      and @arm.landing() is some(dock)
+      and @arm.position == dock.position()
+  }
+  // A jammed arm ignores every key.
+  claim every method except [tick] {
+    if old @arm.jammed_for > 0 { self == old self }
+  }
 
 pub fn song_ticks(record: Record) -> Size { record.seconds * ticks_per_second }
 
@@ -86,6 +100,10 @@ pub fn Jukebox.tick(edit self) -> Record? {
   }
 
   claim result is none or @arm.parked_at() == :turntable
+  claim -top_speed <= @arm.position - old @arm.position <= top_speed
+
+  // The gripper never acts unless it was told to.
+  claim if not old @is_armed { @rack == old @rack and not @is_armed }
 
   if @song_left > 0 { @song_left -= 1 }
   if @reaching_for > 0 { @reaching_for -= 1 } else { @arm.tick() }

@@ -30,7 +30,7 @@ pub type Night {
   // Nobody is left waiting for the record that's on the turntable.
   claim every request in @requests.waiting { request.record != @jukebox.rack.turntable }
   claim every method { rules.are_kept(old self, self) }
-  claim every method except [drive] { rules.keeps_cue(old self, self) }
+  claim every method except [drive] { rules.orders_stand(old self, self) }
 
 pub fn Night.new(take rack: Rack) -> Night {
   // A night begins with a clean tally, an empty line and a whole song.

@@ -1,7 +1,9 @@
 // The rules in NOTES.md, as comparisons of a night before and after one step, such as a key or a
 // tick. Night, Game and the view each claim them, so no layer can undo what the one below it keeps.
 // They read fields, and call as little of the game's own code as they can.
+import ./arm { Dock, top_speed }
 import ./night { Night }
+import ./rack { Slot }
 import ./records { Record }
 import ./requests { as_made }
 
@@ -10,6 +12,8 @@ pub spec fn are_kept(before: Night, after: Night) -> Bool {
     and plays_songs_in_full(before, after)
     and serves_whoever_waited(before, after)
     and keeps_honest_tally(before, after)
+    and moves_arm_in_time(before, after)
+    and moves_records_at_rest(before, after)
 }
 
 spec fn elapsed(before: Night, after: Night) -> Int { after.ticks - before.ticks }
@@ -57,9 +61,67 @@ spec fn keeps_honest_tally(before: Night, after: Night) -> Bool {
     and after.wrong_songs == before.wrong_songs + Int(starts_song(before, after) and serves_nobody)
 }
 
-// A cue stands until the song ends, and then its record plays with no gap. This isn't one of
-// `are_kept`, because a step in which the player drives or brakes calls the cue off.
-pub spec fn keeps_cue(before: Night, after: Night) -> Bool {
+// The arm never jumps, its travel is counted, and a jam or a reach holds it for the full time.
+spec fn moves_arm_in_time(before: Night, after: Night) -> Bool {
+  (was, now) = (before.jukebox, after.jukebox)
+  ticks = elapsed(before, after)
+  distance = (now.arm.position - was.arm.position).abs()
+  distance <= top_speed * ticks
+    and after.travel == before.travel + distance
+    and (was.arm.jammed_for == 0
+      or distance == 0 and now.arm.jammed_for == was.arm.jammed_for - ticks)
+    and (was.reaching_for == 0 or distance == 0 and now.reaching_for == was.reaching_for - ticks)
+}
+
+// A slot or the turntable changes only while the arm is standing at it.
+spec fn moves_records_at_rest(before: Night, after: Night) -> Bool {
+  (was, now) = (before.jukebox.rack, after.jukebox.rack)
+  (was.turntable == now.turntable or is_standing_at(after, :turntable)) and every slot: Slot {
+    was.slots[slot] == now.slots[slot] or is_standing_at(after, :slot(slot))
+  }
+}
+
+spec fn is_standing_at(night: Night, dock: Dock) -> Bool {
+  arm = night.jukebox.arm
+  arm.position == dock.position() and arm.speed == 0 and arm.motor is :brake and arm.jammed_for == 0
+}
+
+// The machine carries out what it was told, in any step in which the player doesn't drive or brake.
+pub spec fn orders_stand(before: Night, after: Night) -> Bool {
+  keeps_braking(before, after) and grips_on_arrival(before, after) and keeps_cue(before, after)
+}
+
+// A braking arm keeps its marker, doesn't crash, and comes closer to parking there with each tick.
+spec fn keeps_braking(before: Night, after: Night) -> Bool {
+  (was, now) = (before.jukebox.arm, after.jukebox.arm)
+  dock = was.landing() else return true
+  if was.motor is :brake {
+    now.motor is :brake
+      and now.landing() == dock
+      and now.jammed_for <= was.jammed_for
+      and now.ticks_to_park(dock) == max(was.ticks_to_park(dock) - elapsed(before, after), 0)
+  }
+}
+
+// The gripper stays armed until the arm parks. At a slot it then grabs or files, if it can.
+spec fn grips_on_arrival(before: Night, after: Night) -> Bool {
+  dock = before.jukebox.arm.landing() else return true
+  if not before.jukebox.is_armed { return true }
+  if elapsed(before, after) == 0 or not is_standing_at(after, dock) {
+    return after.jukebox.is_armed
+  }
+
+  :slot(slot) = dock else return true
+  (was, now) = (before.jukebox.rack, after.jukebox.rack)
+  if was.gripper is none or was.slots[slot] is none {
+    now.gripper == was.slots[slot] and now.slots[slot] == was.gripper
+  } else {
+    now == was
+  }
+}
+
+// A cue stands until the song ends, and then its record plays with no gap.
+spec fn keeps_cue(before: Night, after: Night) -> Bool {
   record = cued_record(before) else return true
   if elapsed(before, after) == 1 and before.jukebox.song_left <= 1 {
     after.jukebox.rack.turntable == record and after.jukebox.song_left > 0
@@ -70,7 +132,9 @@ pub spec fn keeps_cue(before: Night, after: Night) -> Bool {
 
 // The record in an armed gripper, if the arm is standing at the turntable.
 pub spec fn cued_record(night: Night) -> Record? {
-  arm = night.jukebox.arm
-  is_standing = arm.position == 0 and arm.speed == 0 and arm.motor is :brake and arm.jammed_for == 0
-  if is_standing and night.jukebox.is_armed { night.jukebox.rack.gripper } else { none }
+  if night.jukebox.is_armed and is_standing_at(night, :turntable) {
+    night.jukebox.rack.gripper
+  } else {
+    none
+  }
 }

@@ -21,8 +21,8 @@ pub fn show(edit app: App) {
   claim if not before.is_closed() { rules.are_kept(before, app.game.night) }
   claim if not before.is_closed() and old app.is_paused { app.game.night == before }
 
-  // Only a key that drives or brakes calls off a cue. A second Space doesn't, and nor does a pause.
-  claim if not before.is_closed() and not rules.keeps_cue(before, app.game.night) {
+  // Only a key that drives or brakes calls off a cue or a stop. A second Space or a pause doesn't.
+  claim if not before.is_closed() and not rules.orders_stand(before, app.game.night) {
     any ui.is_pressed(key) returned true { works_motor(key) }
   }
 
