@@ -2,7 +2,7 @@
 // from the night's number.
 import random { Rng }
 import ./customers { Customer, closing_minute }
-import ./night { Night }
+import ./night { Night, max_waiting }
 import ./rack { Rack }
 import ./records { Record }
 import ./rules
@@ -12,7 +12,7 @@ pub type NightNumber = u32
 
 // Customers stop asking when the line is this long. It grows as the diner gets busier.
 const line_at_opening = 2
-const line_at_closing = 6
+const line_at_closing = max_waiting
 
 const shortest_gap = ticks_per_second
 const longest_gap = 4 * ticks_per_second

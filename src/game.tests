@@ -50,6 +50,14 @@ test "somebody is always waiting by the time that a song ends" {
   }
 }
 
+test "an unserved line holds two requests at opening, and grows to six by closing" {
+  var game = Game.new(u32(each(1..=5)))
+  for (minute, size) in [(47, 2), (95, 3), (143, 4), (191, 5), (240, 6)] {
+    while game.night.minute() < minute { game.tick() }
+    expect game.night.requests.waiting.size == size
+  }
+}
+
 type Mashing { motor: Motor, uses_gripper: Bool, ticks: u8 }
 
 test "whatever is pressed, each request is from someone who is in and isn't already waiting" (

@@ -102,6 +102,14 @@ pub fn Jukebox.tick(edit self) -> Record? {
   claim result is none or @arm.parked_at() == :turntable
   claim -top_speed <= @arm.position - old @arm.position <= top_speed
 
+  // A braking arm keeps its marker, and comes one tick closer to parking there.
+  claim if old @arm.motor is :brake and (old @arm).landing() is some(dock) {
+    @arm.motor is :brake
+      and @arm.landing() == dock
+      and @arm.jammed_for <= old @arm.jammed_for
+      and @arm.ticks_to_park(dock) == max((old @arm).ticks_to_park(dock) - 1, 0)
+  }
+
   // The gripper never acts unless it was told to.
   claim if not old @is_armed { @rack == old @rack and not @is_armed }
 

@@ -12,6 +12,9 @@ import ./ticks { ticks_per_second }
 const ticks_per_minute = ticks_per_second
 pub const closing_tick = closing_minute * ticks_per_minute
 
+// The board on the screen has a row for each of these.
+pub const max_waiting = 6
+
 // What the boss takes out of the tips, in cents.
 const fine_per_silent_second = 10
 const fine_per_wrong_song = 50
@@ -29,6 +32,11 @@ pub type Night {
 }
   // Nobody is left waiting for the record that's on the turntable.
   claim every request in @requests.waiting { request.record != @jukebox.rack.turntable }
+  // The line fits on its board, and nobody is in it twice.
+  claim @requests.waiting.size <= max_waiting
+  claim every customer: Customer {
+    @requests.waiting.count(request => request.customer == customer) <= 1
+  }
   claim every method { rules.are_kept(old self, self) }
   claim every method except [drive] { rules.orders_stand(old self, self) }
 
@@ -46,10 +54,17 @@ pub fn Night.minute(self) -> Int { @ticks / ticks_per_minute }
 pub fn Night.is_closed(self) -> Bool { @ticks >= closing_tick }
 
 pub fn Night.ask(edit self, customer: Customer, record: Record) {
-  require record != @jukebox.rack.turntable
+  proved require record != @jukebox.rack.turntable
+  proved require @is_closed() or customer.arrives <= @minute() < customer.leaves
+  proved require @is_closed() or @requests.waiting.size < max_waiting
+  proved require every request in @requests.waiting { request.customer != customer }
   claim if (old self).is_closed() { self == old self }
   claim self == Night { ..old self, requests: @requests }
     and @requests.served == old @requests.served
+  claim @is_closed()
+    or @requests.waiting.last() is some(newest)
+      and newest.customer == customer
+      and newest.record == record
 
   if not @is_closed() { @requests.add(customer, record) }
 }

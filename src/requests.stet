@@ -72,6 +72,11 @@ pub fn Requests.play(edit self, record: Record) -> List<Request> {
   claim @waiting.map(as_made)
     == (old @waiting).filter(request => request.record != record).map(as_made)
 
+  claim every customer: Customer {
+    @waiting.count(request => request.customer == customer)
+      <= (old @waiting).count(request => request.customer == customer)
+  }
+
   // Requests that are served together aren't ahead of each other.
   claim every request in result {
     request.passed_over == (old @served).count(other => other.number > request.number)
