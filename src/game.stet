@@ -38,6 +38,7 @@ pub fn Game.new(number: NightNumber) -> Game {
 }
 
 pub fn Game.tick(edit self) {
+  claim never panics
   claim if old @night.is_closed() {
     @night == old @night
   } else {

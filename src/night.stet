@@ -1,10 +1,10 @@
 // One night's work: the jukebox, the people waiting for it, the clock and the tally.
-import ./arm { Motor }
+import ./arm { Motor, top_speed }
 import ./customers { Customer, closing_minute }
 import ./jukebox { Jukebox }
 import ./rack { Rack }
 import ./records { Record }
-import ./requests { Request, Requests }
+import ./requests { Request, Requests, tip_for }
 import ./rules
 import ./ticks { ticks_per_second }
 
@@ -32,6 +32,10 @@ pub type Night {
 }
   // Nobody is left waiting for the record that's on the turntable.
   claim every request in @requests.waiting { request.record != @jukebox.rack.turntable }
+  // No tally outruns the clock, so none can overflow.
+  claim @silent_ticks <= @ticks <= closing_tick
+    and @wrong_songs <= @ticks
+    and @travel <= top_speed * @ticks
   // The line fits on its board, and nobody is in it twice.
   claim @requests.waiting.size <= max_waiting
   claim every customer: Customer {
@@ -133,4 +137,12 @@ pub fn Night.silence_fine(self) -> Int {
 pub fn Night.wrong_song_fine(self) -> Int { @wrong_songs * fine_per_wrong_song }
 
 // The tips less the fines, which can leave the player owing.
-pub fn Night.takings(self) -> Int { @requests.tips() - @silence_fine() - @wrong_song_fine() }
+pub fn Night.takings(self) -> Int {
+  // Silence costs a cent for each four ticks or part of them, and a wrong song costs 50.
+  claim result
+    == @requests.served.sum(request => tip_for(request.passed_over))
+      - (@silent_ticks + 3) / 4
+      - 50 * @wrong_songs
+
+  @requests.tips() - @silence_fine() - @wrong_song_fine()
+}

@@ -18,6 +18,11 @@ claim every fewer: Size, more: Size {
   if fewer <= more { tip_for(more) <= tip_for(fewer) }
 }
 
+// These are the amounts that README.md gives.
+claim every passed_over: Size {
+  tip_for(passed_over) == ([100, 70, 45, 25, 10].get(passed_over) else 0)
+}
+
 pub data Request {
   customer: Customer,
   record: Record,
