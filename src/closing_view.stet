@@ -22,6 +22,9 @@ fn rating_for(takings: Int) -> Rating {
 }
 
 expect rating_for(2800) == :star_turn and rating_for(2799) == :swinging and rating_for(-1) == :scrap
+expect rating_for(2300) == :swinging and rating_for(2299) == :steady
+expect rating_for(1600) == :steady and rating_for(1599) == :squeaky
+expect rating_for(800) == :squeaky and rating_for(799) == :scrap
 
 pub fn draw(edit frame: Frame, game: Game) {
   stage.put_centered(edit frame, 1, " CLOSING TIME, NIGHT {game.number} ", Ink.gold.block())

@@ -1,7 +1,9 @@
 import ./arm { Dock }
-import ./autopilot
+import ./autopilot { Erratic, Habits }
 import ./customers { closing_minute }
+import ./rack { Slot }
 import ./records { Record }
+import ./screens
 import ./wording { money, seconds }
 
 const left = "\x1b[D"
@@ -184,6 +186,41 @@ test "closing time shows the tally, and every record where it was left" {
   slots = rack.slots.map(held => if held is some(record) { "▐{record.letter}▌" } else { "   " })
   expect has_row(screen, ["{rack.turntable.letter}", "│{slots.join("")}│"])
   expect screen.contains("╘{rack.gripper?.letter else '═'}╛")
+}
+
+test "the closing tally is right however the night was played" (number: NightNumber) {
+  var player = Player.new(), erratic = Erratic.new(each(Habits.all), number)
+  player.app.game = Game.new(number)
+  while not player.app.game.night.is_closed() { erratic.play_tick(edit player.app.game) }
+  screens.check_closing_tally(player.screen(), player.app.game.night)
+}
+
+// The songs are A, C, O, C and O, which last 48 s in all. Only the first C was asked for.
+test "a night with three wrong songs is fined for each, and leaves a full line waiting" {
+  var player = Player.with_cue()
+  player.wait_for_song_to_end()
+  player.wait(1s)
+  player.press_at(:slot(player.empty_slot()), " ")
+  player.press_at(player.slot_of(:one_shake), " ")
+  player.press_at(:turntable, " ")
+  for _ in 0..3 {
+    player.press(" ")
+    player.wait_for_song_to_end()
+    player.wait(1s)
+  }
+
+  while not player.app.game.night.is_closed() { player.app.game.tick() }
+  screen = player.screen()
+  expect screen.contains("│  Tips                           $1.00  ││  ★☆☆☆☆  ")
+  expect screen.contains("│  Silence      192.0s          -$19.20  │")
+  expect screen.contains("│  Wrong songs  3                -$1.50  │")
+  expect screen.contains("│  Takings                      -$19.70  │")
+  expect screen.contains("│  Requests played                1  │")
+  expect screen.contains("│  Left waiting                   6  │")
+}
+
+fn Player.empty_slot(self) -> Slot {
+  Slot(@app.game.night.jukebox.rack.slots.find_where(held => held is none) else panic("five are"))
 }
 
 test "the keys of play don't disturb the tally" {

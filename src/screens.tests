@@ -1,0 +1,49 @@
+// What the screen has to say about a night. Amounts and positions are worked out afresh here, and
+// not by the views' helpers, so that a slip in one of those shows.
+import ./night { Night }
+import ./requests { Request }
+
+// The words in these columns of a row, with one space between each two.
+fn words_at(screen: Str, row: Int, from: Int = 0, to: Int = 80) -> Text {
+  cells = screen.lines()[row].char_list().first_items(to)
+  var text = ""
+  for column, cell in cells {
+    if column >= from { text.push_char(cell) }
+  }
+
+  text.words().list().join(" ")
+}
+
+fn dollars(cents: Int) -> Text {
+  if cents < 0 { "-{dollars(-cents)}" } else { "${(F64(cents) / 100.0).to_fixed(2)}" }
+}
+
+fn tenths_in(ticks: Int) -> Int { (ticks + 3) / 4 }
+
+fn duration(ticks: Int) -> Text { "{(F64(tenths_in(ticks)) / 10.0).to_fixed(1)}s" }
+
+fn tips_from(requests: [Request]) -> Int {
+  requests.sum(request => [100, 70, 45, 25, 10].get(request.passed_over) else 0)
+}
+
+pub fn check_closing_tally(screen: Str, night: Night) {
+  tips = tips_from(night.requests.served)
+  silence_fine = tenths_in(night.silent_ticks)
+  takings = tips - silence_fine - 50 * night.wrong_songs
+  bill = [14, 15, 16, 19].map(row => words_at(screen, row, 1, 41))
+  expect bill == [
+    "Tips {dollars(tips)}",
+    "Silence {duration(night.silent_ticks)} {dollars(-silence_fine)}",
+    "Wrong songs {night.wrong_songs} {dollars(-50 * night.wrong_songs)}",
+    "Takings {dollars(takings)}",
+  ]
+
+  stars = 1 + [800, 1600, 2300, 2800].count(least => takings >= least)
+  review = [14, 17, 18, 19].map(row => words_at(screen, row, 43, 79))
+  expect review == [
+    "★".repeat(stars) + "☆".repeat(5 - stars),
+    "Requests played {night.requests.served.size}",
+    "Left waiting {night.requests.waiting.size}",
+    "Arm travel {night.travel / 300} slots",
+  ]
+}
