@@ -42,7 +42,9 @@ spec fn plays_songs_in_full(before: Night, after: Night) -> Bool {
 spec fn serves_whoever_waited(before: Night, after: Night) -> Bool {
   (was, now) = (before.requests, after.requests)
   if not starts_song(before, after) {
-    return now.served == was.served and was.waiting.is_prefix_of(now.waiting)
+    return now.served == was.served
+      and was.waiting.is_prefix_of(now.waiting)
+      and after.audience == before.audience
   }
 
   song = after.jukebox.rack.turntable
@@ -50,7 +52,9 @@ spec fn serves_whoever_waited(before: Night, after: Night) -> Bool {
   others = was.waiting.filter(request => request.record != song)
   (was.served + answered).is_prefix_of(now.served)
     and others.map(as_made).is_prefix_of(now.waiting.map(as_made))
-    and every at in was.served.size..now.served.size { now.served[at].record == song }
+    and after.audience is some(audience)
+    and now.served == was.served + audience
+    and every request in audience { request.record == song }
 }
 
 // Silence is time that begins with no song, and a wrong song is one that serves nobody.

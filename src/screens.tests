@@ -1,5 +1,6 @@
 // What the screen has to say about a night. Amounts and positions are worked out afresh here, and
 // not by the views' helpers, so that a slip in one of those shows.
+import ./customers { Customer }
 import ./night { Night }
 import ./requests { Request }
 
@@ -24,6 +25,57 @@ fn duration(ticks: Int) -> Text { "{(F64(tenths_in(ticks)) / 10.0).to_fixed(1)}s
 
 fn tips_from(requests: [Request]) -> Int {
   requests.sum(request => [100, 70, 45, 25, 10].get(request.passed_over) else 0)
+}
+
+fn clock(minute: Int) -> Text { "{8 + minute / 60}:{minute % 60 / 10}{minute % 10}" }
+
+pub fn check_diner(screen: Str, night: Night) {
+  expect words_at(screen, 0)
+    == [
+      "{clock(night.ticks / 40)} pm",
+      "Tips {dollars(tips_from(night.requests.served))}",
+      "Silence {duration(night.silent_ticks)}",
+      "Wrong songs {night.wrong_songs}",
+    ].join(" ")
+
+  expect words_at(screen, 1) == song_line(night)
+  for place in 0..6 {
+    expect words_at(screen, 16 + place, 1, 51) == request_line(night, place)
+    expect words_at(screen, 16 + place, 53, 79)
+      == regular_line(Customer.all[place], night.ticks / 40)
+  }
+}
+
+fn song_line(night: Night) -> Text {
+  (song, left) = (night.jukebox.rack.turntable, night.jukebox.song_left)
+  if left == 0 { return "SILENCE! The whole diner is staring." }
+
+  // The bar has a block for each twentieth of the song that hasn't all been played.
+  spent = 20 * (song.seconds * 40 - left) / (song.seconds * 40)
+  playing = "♪ {song.title} {"█".repeat(20 - spent)}{"░".repeat(spent)} {duration(left)}"
+  match night.audience {
+    none => playing
+    some([]) => "{playing} Nobody asked for this!"
+    some([only]) => "{playing} {only.customer.called} tips {dollars(tips_from([only]))}"
+    some(fans) => "{playing} {fans.size} fans tip {dollars(tips_from(fans))}"
+  }
+}
+
+fn request_line(night: Night, place: Int) -> Text {
+  request = night.requests.waiting.get(place) else return ""
+  asked = "{place + 1} {request.customer.called} {request.record.letter} {request.record.title}"
+  passes = if request.passed_over > 0 { " {request.passed_over}×" } else { "" }
+  "{asked}{passes} {dollars(tips_from([request]))}"
+}
+
+fn regular_line(regular: Customer, minute: Int) -> Text {
+  loves = "{regular.called} ♥ {regular.favorite?.letter else '?'}"
+  if minute < regular.arrives { return "{loves} due at {clock(regular.arrives)}" }
+  if minute < regular.leaves {
+    "{loves} until {clock(regular.leaves)}"
+  } else {
+    "{loves} done asking"
+  }
 }
 
 pub fn check_closing_tally(screen: Str, night: Night) {

@@ -166,6 +166,29 @@ test "the board says which regulars are in, and who is still to come" {
     and has_row(screen, ["Otis   ♥ P  due at 10:30"])
 }
 
+// Looks every 23 ticks, which falls at each point of a second in turn.
+test "all night long, the screen says what's really so" {
+  habits = each(Habits.all)
+  var player = Player.new(), erratic = Erratic.new(habits, 1)
+  player.app.game = Game.new(u32(Int(habits)))
+  while not player.app.game.night.is_closed() {
+    if player.app.game.night.ticks % 23 == 0 {
+      screens.check_diner(player.screen(), player.app.game.night)
+    }
+
+    erratic.play_tick(edit player.app.game)
+  }
+
+  // The night has to reach the large figures that it's here to try.
+  night = player.app.game.night
+  expect match habits {
+    :careful => night.requests.tips() > 2000
+    :sloppy => night.requests.served.any(request => request.passed_over >= 5)
+    :deaf => night.wrong_songs >= 10 and night.requests.waiting.size == 6
+    :sleepy => night.silent_ticks > 100 * 40
+  }
+}
+
 fn Player.at_closing() -> Player {
   var player = Player.new()
   autopilot.play_until(edit player.app.game, closing_minute, :thoughtful, thinking_ticks: 40)
