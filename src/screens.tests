@@ -1,7 +1,9 @@
 // What the screen has to say about a night. Amounts and positions are worked out afresh here, and
 // not by the views' helpers, so that a slip in one of those shows.
 import ./customers { Customer }
+import ./jukebox { Jukebox }
 import ./night { Night }
+import ./records { Record }
 import ./requests { Request }
 
 // The words in these columns of a row, with one space between each two.
@@ -75,6 +77,102 @@ fn regular_line(regular: Customer, minute: Int) -> Text {
     "{loves} until {clock(regular.leaves)}"
   } else {
     "{loves} done asking"
+  }
+}
+
+// The turntable is in column 5, and a column is 100 units of the rail.
+fn column_for(position: Int) -> Int { (position + 550) / 100 }
+
+pub fn check_machine(screen: Str, night: Night) {
+  rows = screen.lines().map(line => line.char_list())
+  rack = night.jukebox.rack
+  expect rows[5][5] == rack.turntable.letter
+
+  for slot, held in rack.slots {
+    column = 11 + 3 * slot
+    place = night.requests.waiting.find_where(request => request.record == held)
+    is_loved = held is some(record) and has_heart(record, night)
+    expect "{rows[3][column]}" == if place is some(ahead) { "{ahead + 1}" } else { "─" }
+    expect rows[4][column] == if is_loved { '♥' } else { ' ' }
+    expect rows[5][column] == (held?.letter else ' ')
+  }
+
+  arm = night.jukebox.arm
+  column = column_for(arm.position)
+  expect words_at(screen, 10, column - 1, column + 2) == match arm.motor {
+    :left => "◄█▌"
+    :right => "▐█►"
+    :brake => "▐█▌"
+  }
+
+  gripper = "╘{rack.gripper?.letter else '═'}╛"
+  expect [7, 8, 9].any(row => words_at(screen, row, column - 1, column + 2) == gripper)
+}
+
+fn has_heart(record: Record, night: Night) -> Bool {
+  Customer.all.any(
+    fan => fan.favorite == record and (night.ticks < fan.leaves * 40 or night.is_closed())
+  )
+}
+
+// Presses Space on a copy of the machine, and runs it until the arm parks or crashes.
+fn after_space(take jukebox: Jukebox) -> Jukebox {
+  jukebox.use_gripper()
+  loop {
+    _ = jukebox.tick()
+    if jukebox.arm.is_jammed() or jukebox.arm.parked_at() is not none { return jukebox }
+  }
+}
+
+// The marker and the hint have to foretell what Space really does.
+pub fn check_guidance(screen: Str, night: Night) {
+  now = night.jukebox
+  (markers, hint) = (words_at(screen, 8), words_at(screen, 12))
+  expect hint.starts_with("CLANG!") == now.arm.is_jammed()
+  expect hint.contains("is cued") == now.is_cued()
+
+  // Space does nothing during a jam or a reach, and a cued gripper covers the marker.
+  if now.arm.is_jammed() or now.reaching_for > 0 { return }
+  if now.is_cued() {
+    is_wanted = night.requests.waiting.any(request => request.record == now.rack.gripper)
+    expect hint.contains("nobody has asked for it") == not is_wanted
+    return
+  }
+
+  then = after_space(now)
+  expect (hint == "Too fast to stop!") == then.arm.is_jammed()
+  if then.arm.is_jammed() {
+    expect markers == ""
+    return
+  }
+
+  column = column_for(then.arm.position)
+  does_something = then.rack != now.rack or then.is_cued()
+  expect markers == if does_something { "▲" } else { "△" }
+  expect words_at(screen, 8, column, column + 1) == markers
+  expect hint == if now.is_armed { "Braking…" } else { advice(night, then) }
+}
+
+fn advice(night: Night, after: Jukebox) -> Text {
+  held = night.jukebox.rack.gripper else {
+    grabbed = after.rack.gripper else return "Fetch a record that has a number above it."
+    return "Space grabs {grabbed.letter}, {grabbed.title}."
+  }
+
+  if after.rack.gripper is none { return "Space files {held.letter} in this slot." }
+  if night.requests.waiting.any(request => request.record == held) {
+    plays = after.is_cued() or after.rack.turntable == held
+    return if plays {
+      "Space plays {held.letter} next."
+    } else {
+      "Take {held.letter} to the turntable."
+    }
+  }
+
+  match Customer.all.first_where(fan => fan.favorite == held) {
+    some(fan) if has_heart(held, night) =>
+      "File {held.letter} close by, since {fan.called} loves it."
+    else => "File {held.letter} in an empty slot."
   }
 }
 

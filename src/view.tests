@@ -1,7 +1,8 @@
 import ./arm { Dock }
 import ./autopilot { Erratic, Habits }
 import ./customers { closing_minute }
-import ./rack { Slot }
+import ./night { Night }
+import ./rack { Rack, Slot }
 import ./records { Record }
 import ./screens
 import ./wording { money, seconds }
@@ -173,7 +174,10 @@ test "all night long, the screen says what's really so" {
   player.app.game = Game.new(u32(Int(habits)))
   while not player.app.game.night.is_closed() {
     if player.app.game.night.ticks % 23 == 0 {
-      screens.check_diner(player.screen(), player.app.game.night)
+      screen = player.screen()
+      screens.check_diner(screen, player.app.game.night)
+      screens.check_machine(screen, player.app.game.night)
+      screens.check_guidance(screen, player.app.game.night)
     }
 
     erratic.play_tick(edit player.app.game)
@@ -216,6 +220,7 @@ test "the closing tally is right however the night was played" (number: NightNum
   player.app.game = Game.new(number)
   while not player.app.game.night.is_closed() { erratic.play_tick(edit player.app.game) }
   screens.check_closing_tally(player.screen(), player.app.game.night)
+  screens.check_machine(player.screen(), player.app.game.night)
 }
 
 // The songs are A, C, O, C and O, which last 48 s in all. Only the first C was asked for.
@@ -321,6 +326,38 @@ test "whatever is pressed, the screen shows each record in exactly one place" (
     machine = player.screen().lines()[3..=10].join("")
     expect machine.bytes.filter(byte => byte.is_letter()).sorted() == "ABCDEFGHIJKLMNOPQR".bytes
   }
+}
+
+test "whatever is pressed, the screen says what's really so" (
+  number: NightNumber,
+  presses: List<(u8, u8)>,
+) {
+  var player = Player.new()
+  player.app.game = Game.new(number)
+  for (key, ticks) in presses.first_items(30) {
+    player.press([left, right, down, " ", " "][key % 5])
+    for _ in 0..ticks % 64 { player.app.game.tick() }
+    screen = player.screen()
+    screens.check_diner(screen, player.app.game.night)
+    screens.check_machine(screen, player.app.game.night)
+    screens.check_guidance(screen, player.app.game.night)
+  }
+}
+
+test "each place in a full line shows above its record, and a shared one has the earlier" {
+  var player = Player.new()
+  player.app.game.night = Night.new(Rack.in_order())
+  edit night = player.app.game.night
+  while night.minute() < 60 { night.tick() }
+  night.ask(:mabel, :gravy_train)
+  night.ask(:duke, :blue_plate)
+  night.ask(:rosa, :gravy_train)
+  night.ask(:trucker, :eggs_over_easy)
+  night.ask(:nurse, :cherry_cola)
+  night.ask(:sailor, :icebox)
+  rows = player.screen().lines().map(line => "{line}")
+  expect rows[3].starts_with("  ╭─────╮╭ 2  5 ─── 4 ─── 1 ─── 6 ───")
+  expect rows[5].starts_with("  │((A))││▐B▌▐C▌▐D▌▐E▌▐F▌▐G▌▐H▌▐I▌▐J▌")
 }
 
 test "the hint follows a grab through, and says whose favorite is in the gripper" {
