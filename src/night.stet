@@ -76,7 +76,9 @@ pub fn Night.ask(edit self, customer: Customer, record: Record) {
 pub fn Night.drive(edit self, motor: Motor) {
   claim if (old self).is_closed() { self == old self }
   claim self == Night { ..old self, jukebox: @jukebox }
-  claim @is_closed() or not @jukebox.is_armed
+  claim if not @is_closed() and @jukebox.arm.jammed_for == 0 {
+    @jukebox.arm.motor == motor and not @jukebox.is_armed
+  }
 
   if not @is_closed() { @jukebox.drive(motor) }
 }
@@ -84,6 +86,12 @@ pub fn Night.drive(edit self, motor: Motor) {
 pub fn Night.use_gripper(edit self) {
   claim if (old self).is_closed() { self == old self }
   claim self == Night { ..old self, jukebox: @jukebox }
+
+  // It always brakes, and only a jam or a reach keeps it from arming the gripper.
+  claim if not @is_closed() {
+    @jukebox.arm.motor is :brake
+      and @jukebox.is_armed == (@jukebox.arm.jammed_for == 0 and @jukebox.reaching_for == 0)
+  }
 
   // At the turntable, this cues whatever the gripper holds.
   claim if not @is_closed() and old @jukebox.arm.parked_at() == :turntable {

@@ -6,6 +6,7 @@ import ./diner_view
 import ./game { Game, NightNumber }
 import ./help_view
 import ./machine_view
+import ./night { Night }
 import ./rules
 import ./stage { Ink }
 import ./ticks { tick_length }
@@ -17,19 +18,32 @@ pub fn App.new(number: NightNumber) -> App { App { game: Game.new(number) } }
 
 // This runs again after every key or timer, so the state changes only inside a handler.
 pub fn show(edit app: App) {
-  spec before = old app.game.night
-  claim if not before.is_closed() { rules.are_kept(before, app.game.night) }
-  claim if not before.is_closed() and old app.is_paused { app.game.night == before }
+  spec was = old app.game.night
+  claim if not was.is_closed() { rules.are_kept(was, app.game.night) }
+  claim if not was.is_closed() and old app.is_paused { app.game.night == was }
 
   // Only a key that drives or brakes calls off a cue or a stop. A second Space or a pause doesn't.
-  claim if not before.is_closed() and not rules.orders_stand(before, app.game.night) {
+  claim if not was.is_closed() and not rules.orders_stand(was, app.game.night) {
     any ui.is_pressed(key) returned true { works_motor(key) }
+  }
+
+  // The clock moves once for each beat of the timer.
+  claim before ui.every(_, period) { period == 25ms }
+  claim if not was.is_closed() {
+    app.game.night.ticks == was.ticks + Int(ui.every returned true)
+  }
+
+  // Only Enter or r dismisses the tally.
+  claim if was.is_closed() and app.game.night != was {
+    any ui.is_pressed(key) returned true { key is :enter | :char('r') }
   }
 
   if ui.is_pressed(:char('q')) { ui.quit() }
 
   ui.with_size((columns, rows) => {
     // The night stands still while the player can't see all of it.
+    claim if columns < 80 or rows < 24 { handle_events never called }
+
     if columns < stage.columns or rows < stage.rows {
       return ui.text(
         "The jukebox needs a terminal of {stage.columns} by {stage.rows}, and this is {columns} by {rows}. Enlarge it, or press q to quit."
@@ -47,6 +61,8 @@ spec fn works_motor(key: Key) -> Bool {
   key is :left | :right | :down | :char('a') | :char('d') | :char('s')
 }
 
+spec fn works_gripper(key: Key) -> Bool { key is :up | :char('w') | :char(' ') }
+
 fn handle_events(edit app: App) {
   if app.game.night.is_closed() {
     // Neither of these keys is used in play, so a late press can't dismiss the tally.
@@ -61,6 +77,10 @@ fn handle_events(edit app: App) {
 }
 
 fn play(edit game: Game) {
+  // Each press reaches the machine, and nothing else works it.
+  claim (Night.drive called) == any ui.is_pressed(key) returned true { works_motor(key) }
+  claim (Night.use_gripper called) == any ui.is_pressed(key) returned true { works_gripper(key) }
+
   if is_any_pressed([:left, :char('a')]) { game.night.drive(:left) }
   if is_any_pressed([:right, :char('d')]) { game.night.drive(:right) }
   if is_any_pressed([:down, :char('s')]) { game.night.drive(:brake) }

@@ -10,6 +10,7 @@ import ./wording { money, seconds }
 const left = "\x1b[D"
 const right = "\x1b[C"
 const down = "\x1b[B"
+const up = "\x1b[A"
 
 // Runs the view with no terminal.
 type Player { app: App, session: ui.Session }
@@ -83,6 +84,12 @@ fn Player.slot_of(self, record: Record) -> Dock {
   :slot(@app.game.night.jukebox.rack.slot_of(record) else panic("it's in the rack"))
 }
 
+test "Space, the up arrow and w all work the gripper" {
+  var player = Player.new()
+  player.press_at(player.slot_of(:nickel), each(" ", up, "w"))
+  expect player.screen().contains("╘N╛")
+}
+
 // Whether some row has all of these on it.
 fn has_row(screen: Str, parts: [Str]) -> Bool {
   screen.lines().any(line => parts.all(part => line.contains(part)))
@@ -117,7 +124,7 @@ fn Player.wait_for_song_to_end(edit self) { @wait(tick_length * @app.game.night.
 
 test "a cue stands through a second Space, a pause, a stray key and a small terminal" {
   var player = Player.with_cue()
-  player.press(each(" ", "w", "\x1b[A", "pp", "p{left}{down} ", "xr\r"))
+  player.press(each(" ", "w", up, "pp", "p{left}{down} ", "xr\r"))
   player.session.resize((20, 10))
   player.wait(1s)
   player.session.resize((80, 24))
@@ -293,6 +300,17 @@ test "a pause stops everything, and the night then carries on from there" {
   player.press("p")
   player.wait(1s)
   expect player.app.game.night.ticks == before.ticks + 40
+}
+
+test "p or Esc pauses, and Space, Enter or p carries on" {
+  var player = Player.new()
+  player.wait(1s)
+  player.session.send_event(:key(each(Key.char('p'), Key.escape), :plain))
+  expect player.screen().contains("Paused")
+
+  player.press(each(" ", "\r", "p"))
+  player.wait(1s)
+  expect player.screen().contains("8:02 pm")
 }
 
 test "the night stands still while the terminal is too small" {
