@@ -39,6 +39,10 @@ pub fn Dock.position(self) -> Position {
 }
 
 fn nearest_dock(position: Position) -> Dock {
+  claim every other: Dock {
+    (result.position() - position).abs() <= (other.position() - position).abs()
+  }
+
   if position < first_slot_position / 2 { return :turntable }
   slot = (position - first_slot_position + slot_width / 2) / slot_width
   :slot(slot.clamp(0, slot_count - 1))

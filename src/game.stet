@@ -32,6 +32,10 @@ pub type Game {
 }
 
 pub fn Game.new(number: NightNumber) -> Game {
+  claim result.number == number and result.night.ticks == 0
+  claim result.night.jukebox.rack.turntable is :open_all_night
+    and result.night.jukebox.rack.gripper is none
+
   var rng = random.new(number), stock = Rack.in_order()
   stock.shuffle(edit rng)
   Game { number, night: Night.new(stock), rng }

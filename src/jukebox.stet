@@ -110,6 +110,9 @@ pub fn Jukebox.tick(edit self) -> Record? {
       and @arm.ticks_to_park(dock) == max((old @arm).ticks_to_park(dock) - 1, 0)
   }
 
+  // Each record that it moves holds the arm for 0.3 s.
+  claim if @rack != old @rack { 10 * @reaching_for == 3 * ticks_per_second }
+
   // The gripper never acts unless it was told to.
   claim if not old @is_armed { @rack == old @rack and not @is_armed }
 

@@ -27,9 +27,11 @@ fn Player.new() -> Player {
   player
 }
 
-fn Player.screen(edit self) -> Text {
-  @session.render((edit provider) => with ui.View = edit provider { show(edit @app) }).text()
+fn Player.frame(edit self) -> Frame {
+  @session.render((edit provider) => with ui.View = edit provider { show(edit @app) })
 }
+
+fn Player.screen(edit self) -> Text { @frame().text() }
 
 fn Player.press(edit self, keys: Str) {
   @session.send_keys(keys)
@@ -153,6 +155,13 @@ test "a wrong song is warned of, and then counted" {
   player.wait(10s)
   expect player.screen().contains("Nobody asked for this!")
   expect has_row(player.screen(), ["Tips $0.00", "Silence 0.0s", "Wrong songs 1"])
+}
+
+test "the song's time turns red for its last three seconds" {
+  (time, shown, ink) = each((8900ms, "3.1s", Ink.green), (9s, "3.0s", Ink.red))
+  var player = Player.new()
+  player.wait(time)
+  expect player.frame().runs()[1].any(run => run.text == shown and run.style == ink.bold())
 }
 
 test "silence and a crash are both announced" {
