@@ -106,13 +106,6 @@ proof fn counts_hold_after_serving(served: [Request], batch: [Request]) {
   require is_oldest_first(batch)
   claim every at, request in served + batch {
     request.passed_over == later_than(request, (served + batch)[..at])
-  } by {
-    if at < served.size {
-      prove (served + batch)[..at] == served[..at]
-    } else {
-      prove (served + batch)[..at] == served + batch[..at - served.size]
-      prove later_than(request, batch[..at - served.size]) == 0
-    }
   }
 }
 
