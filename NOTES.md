@@ -17,11 +17,12 @@
 - There are 18 records and 22 slots. Record A is playing when the night opens, and isn't a wrong song. The rest are shuffled.
 - The turntable is never empty: playing a record swaps it with the one that was there. The gripper can't swap with a full slot.
 - A request is served, and its tip is paid, when its song starts.
-- Driving, braking or a crash calls off a cue, or a Space that hasn't acted yet.
+- Driving, braking or a crash calls off a cue, or a Space that hasn't acted yet. Nothing else does: a second Space, a pause and a terminal that's too small all leave it standing.
 - After the gripper moves a record, the arm is held for 0.3 s. A drive key in that time is remembered, and Space only brakes. A jammed arm ignores every key.
 - An arm that stops between two places creeps to the nearer.
 - A customer has one request at a time, and never asks for the record on the turntable. A regular whose hours are over still waits for a request that they've made.
 - Customers stop asking while the line is full. It holds two requests at opening, and six by closing.
 - A night's number, from 0 to 4,294,967,295, fixes the rack and the crowd's luck. Who asks for what also depends on how the night is played. Enter at closing goes on to the next number, and to 0 after the last.
 - Takings can be negative. The boss gives two stars from $8, three from $16, four from $23 and five from $28.
+- A record that several people are waiting for shows the earliest of their places in line.
 - The night stands still while the terminal is too small. Nothing is saved.
