@@ -42,7 +42,7 @@ pub fn show(edit app: App) {
 
   ui.with_size((columns, rows) => {
     // The night stands still while the player can't see all of it.
-    claim if columns < 80 or rows < 24 { handle_events never called }
+    claim if columns < 80 or rows < 24 { app.game.night == old app.game.night }
 
     if columns < stage.columns or rows < stage.rows {
       return ui.text(
