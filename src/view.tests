@@ -403,3 +403,27 @@ test "the hint follows a grab through, and says whose favorite is in the gripper
   player.press_at(:turntable, down)
   expect player.screen().contains("File P close by, since Otis loves it.")
 }
+
+test "the hint doesn't offer Space while the gripper is still busy with a grab" {
+  var player = Player.new()
+  slot = player.slot_of(:pompadour)
+  player.press(right)
+  while player.app.game.night.jukebox.arm.landing() != slot { player.wait(tick_length) }
+  player.press(" ")
+  while player.app.game.night.jukebox.rack.gripper is none { player.wait(tick_length) }
+  expect player.screen().contains("File P close by, since Otis loves it.")
+
+  player.wait(300ms)
+  expect player.screen().contains("Space files P in this slot.")
+}
+
+test "the marker isn't lit while the arm is jammed" {
+  var player = Player.new()
+  player.press_at(player.slot_of(:pompadour), " ")
+  player.press(left)
+  while not player.screen().contains("CLANG!") { player.wait(tick_length) }
+  expect player.screen().contains("△") and not player.screen().contains("▲")
+
+  player.wait(1500ms)
+  expect player.screen().contains("▲")
+}
