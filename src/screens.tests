@@ -115,12 +115,14 @@ fn has_heart(record: Record, night: Night) -> Bool {
   )
 }
 
-// Presses Space on a copy of the machine, and runs it until the arm parks or crashes.
+// Presses Space on a copy of the machine, and runs it until the arm crashes or has come to rest.
 fn after_space(take jukebox: Jukebox) -> Jukebox {
   jukebox.use_gripper()
   loop {
+    was_jammed = jukebox.arm.is_jammed()
     _ = jukebox.tick()
-    if jukebox.arm.is_jammed() or jukebox.arm.parked_at() is not none { return jukebox }
+    if jukebox.arm.is_jammed() and not was_jammed { return jukebox }
+    if jukebox.arm.parked_at() is not none and jukebox.reaching_for == 0 { return jukebox }
   }
 }
 
@@ -131,8 +133,7 @@ pub fn check_guidance(screen: Str, night: Night) {
   expect hint.starts_with("CLANG!") == now.arm.is_jammed()
   expect hint.contains("is cued") == now.is_cued()
 
-  // Space does nothing during a jam or a reach, and a cued gripper covers the marker.
-  if now.arm.is_jammed() or now.reaching_for > 0 { return }
+  // A cued gripper covers the marker.
   if now.is_cued() {
     is_wanted = night.requests.waiting.any(request => request.record == now.rack.gripper)
     expect hint.contains("nobody has asked for it") == not is_wanted
@@ -148,9 +149,17 @@ pub fn check_guidance(screen: Str, night: Night) {
 
   column = column_for(then.arm.position)
   does_something = then.rack != now.rack or then.is_cued()
-  expect markers == if does_something { "▲" } else { "△" }
-  expect words_at(screen, 8, column, column + 1) == markers
-  expect hint == if now.is_armed { "Braking…" } else { advice(night, then) }
+  expect markers.contains("▲") == does_something
+
+  // The gripper covers the marker during a reach too.
+  if now.reaching_for == 0 {
+    expect markers == if does_something { "▲" } else { "△" }
+    expect words_at(screen, 8, column, column + 1) == markers
+  }
+
+  if not now.arm.is_jammed() {
+    expect hint == if now.is_armed { "Braking…" } else { advice(night, then) }
+  }
 }
 
 fn advice(night: Night, after: Jukebox) -> Text {
