@@ -18,7 +18,7 @@
 - The turntable is never empty: playing a record swaps it with the one that was there. The gripper can't swap with a full slot.
 - A request is served, and its tip is paid, when its song starts.
 - Driving, braking or a crash calls off a cue, or a Space that hasn't acted yet. Nothing else does: a second Space, a pause and a terminal that's too small all leave it standing.
-- After the gripper moves a record, the arm is held for 0.3 s. A drive key in that time is remembered, and Space only brakes. A jammed arm ignores every key.
+- After the gripper moves a record, the arm is held for 0.3 s. A drive key in that time is remembered, and Space only brakes. A jammed arm ignores every key. The hint offers Space, and the marker is filled in, only when Space would move or cue a record.
 - An arm that stops between two places creeps to the nearer.
 - A customer has one request at a time, and never asks for the record on the turntable. A regular whose hours are over still waits for a request that they've made.
 - Customers stop asking while the line is full. It holds two requests at opening, and six by closing.

@@ -1,7 +1,6 @@
 // Draws what surrounds the machine during the night: the tally so far, the song, a hint, the line
 // of requests and the regulars.
 import extra/tui { Frame }
-import ./arm { Dock }
 import ./customers { Customer }
 import ./jukebox { song_ticks }
 import ./night { Night }
@@ -64,25 +63,25 @@ fn thanks(audience: [Request]) -> Text {
   }
 }
 
-// Says what's wrong, or else what the gripper would do at the marker.
+// Says what's wrong, or else what Space would do at the marker, or else what to do next.
 fn hint(night: Night) -> (Text, Ink) {
   jukebox = night.jukebox
   if jukebox.arm.is_jammed() {
     return ("CLANG! The arm is jammed against the bumper.", :red)
   }
 
-  dock = jukebox.arm.landing() else return ("Too fast to stop!", :red)
+  if jukebox.arm.landing() is none { return ("Too fast to stop!", :red) }
   if jukebox.is_armed and not jukebox.is_cued() { return ("Braking…", :muted) }
 
-  if jukebox.rack.gripper is some(held) { return hint_for_holding(held, dock, night) }
-  if dock is :slot(slot) and jukebox.rack.slots[slot] is some(record) {
+  if jukebox.rack.gripper is some(held) { return hint_for_holding(held, night) }
+  if jukebox.next_action() is some(:grab(slot)) and jukebox.rack.slots[slot] is some(record) {
     ("Space grabs {record.letter}, {record.title}.", :plain)
   } else {
     ("Fetch a record that has a number above it.", :muted)
   }
 }
 
-fn hint_for_holding(held: Record, dock: Dock, night: Night) -> (Text, Ink) {
+fn hint_for_holding(held: Record, night: Night) -> (Text, Ink) {
   is_wanted = night.requests.place_of(held) is not none
   if night.jukebox.is_cued() {
     if not is_wanted {
@@ -92,9 +91,9 @@ fn hint_for_holding(held: Record, dock: Dock, night: Night) -> (Text, Ink) {
     return ("{held.letter} is cued, and plays when this song ends.", :green)
   }
 
-  match night.jukebox.action_at(dock) {
-    :play if is_wanted => ("Space plays {held.letter} next.", :plain)
-    :file(_) => ("Space files {held.letter} in this slot.", :plain)
+  match night.jukebox.next_action() {
+    some(:play) if is_wanted => ("Space plays {held.letter} next.", :plain)
+    some(:file(_)) => ("Space files {held.letter} in this slot.", :plain)
     _ if is_wanted => ("Take {held.letter} to the turntable.", :muted)
     else => match customers.fan_of(held, night.minute()) {
       some(fan) => ("File {held.letter} close by, since {fan.called} loves it.", :pink)

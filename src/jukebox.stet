@@ -49,7 +49,14 @@ pub fn Jukebox.is_cued(self) -> Bool {
   @is_armed and @arm.parked_at() == :turntable and @rack.gripper is not none
 }
 
-pub fn Jukebox.action_at(self, dock: Dock) -> Action {
+fn Jukebox.can_use_gripper(self) -> Bool { @reaching_for == 0 and not @arm.is_jammed() }
+
+// What `use_gripper` would lead to now, or none if it would be ignored or the arm would crash.
+pub fn Jukebox.next_action(self) -> Action? {
+  if @can_use_gripper() { @action_at(try @arm.landing()) } else { none }
+}
+
+fn Jukebox.action_at(self, dock: Dock) -> Action {
   is_holding = @rack.gripper is not none
   match dock {
     :turntable => if is_holding { :play } else { :nothing_to_play }
@@ -76,7 +83,7 @@ pub fn Jukebox.use_gripper(edit self) {
   claim @rack == old @rack and @song_left == old @song_left
 
   @arm.set_motor(:brake)
-  if @reaching_for == 0 and not @arm.is_jammed() { @is_armed = true }
+  if @can_use_gripper() { @is_armed = true }
 }
 
 // Returns the record that started to play, if one did.

@@ -102,12 +102,11 @@ fn draw_rail(edit frame: Frame, jukebox: Jukebox) {
   }
 }
 
-// The marker shows where the arm would stop, and lights up if the gripper has something to do
-// there.
+// The marker shows where the arm would stop, and lights up if Space would do something there.
 fn draw_marker(edit frame: Frame, night: Night) {
   dock = night.jukebox.arm.landing() else return
   column = column_at(dock.position())
-  if night.jukebox.action_at(dock) is :grab(_) | :file(_) | :play {
+  if night.jukebox.next_action() is some(:grab(_) | :file(_) | :play) {
     frame.put(column, marker_row, "▲", Ink.green.bold())
   } else {
     frame.put(column, marker_row, "△", Ink.muted.style())
