@@ -19,6 +19,15 @@ test "q quits, and the terminal is put back" {
   expect Stdout.out.contains("►")
 }
 
+test "Esc pauses even if another key comes right behind it" {
+  run_as_written()
+  Stdin.after(1s, " ")
+  Stdin.after(2s, "\x1b{each("d", "s", "\x1b[C")}")
+  Stdin.after(20s, "q")
+  expect main() == 0
+  expect Stdout.out.contains("Paused") and not Stdout.out.contains("SILENCE!")
+}
+
 test "Ctrl-C isn't a success" {
   run_as_written()
   Stdin.after(1s, "\x03")
