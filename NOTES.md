@@ -25,4 +25,5 @@
 - A night's number, from 0 to 4,294,967,295, fixes the rack and the crowd's luck. Who asks for what also depends on how the night is played. Enter at closing goes on to the next number, and to 0 after the last.
 - Takings can be negative. The boss gives two stars from $8, three from $16, four from $23 and five from $28.
 - A record that several people are waiting for shows the earliest of their places in line.
+- Alt with a letter counts as Esc and then that letter, since a terminal sends the two alike.
 - The night stands still while the terminal is too small. Nothing is saved.
