@@ -107,7 +107,7 @@ spec fn keeps_braking(before: Night, after: Night) -> Bool {
   }
 }
 
-// The gripper stays armed until the arm parks. At a slot it then grabs or files, if it can.
+// The gripper stays armed until the arm parks. It then grabs, files, cues or plays, if it can.
 spec fn grips_on_arrival(before: Night, after: Night) -> Bool {
   dock = before.jukebox.arm.landing() else return true
   if not before.jukebox.is_armed { return true }
@@ -115,12 +115,22 @@ spec fn grips_on_arrival(before: Night, after: Night) -> Bool {
     return after.jukebox.is_armed
   }
 
-  :slot(slot) = dock else return true
+  :slot(slot) = dock else return cues_or_plays(before, after)
   (was, now) = (before.jukebox.rack, after.jukebox.rack)
   if was.gripper is none or was.slots[slot] is none {
     now.gripper == was.slots[slot] and now.slots[slot] == was.gripper
   } else {
     now == was
+  }
+}
+
+// A record that reaches the turntable is cued if it's early, and otherwise starts at once.
+spec fn cues_or_plays(before: Night, after: Night) -> Bool {
+  record = before.jukebox.rack.gripper else return after.jukebox.rack == before.jukebox.rack
+  if before.jukebox.song_left > 1 {
+    cued_record(after) == record
+  } else {
+    after.jukebox.rack.turntable == record
   }
 }
 
