@@ -30,6 +30,7 @@ pub type Arm {
   pub readonly jammed_for: Size = 0,
 }
   claim if @jammed_for > 0 { @speed == 0 and @motor is :brake }
+  claim if @jammed_for > 0 { @position == left_bumper or @position == right_bumper }
 
 pub fn Dock.position(self) -> Position {
   match self {
@@ -94,6 +95,7 @@ pub fn Arm.set_motor(edit self, motor: Motor) {
 
 pub fn Arm.tick(edit self) {
   claim -top_speed <= @position - old @position <= top_speed
+  claim @motor == old @motor or @jammed_for > 0
 
   // While the brake is on, the marker stays where it is, and the arm doesn't crash.
   claim if old @motor is :brake and (old self).landing() is some(dock) {
@@ -119,7 +121,11 @@ pub fn Arm.tick(edit self) {
   }
 }
 
-fn crashed_into(bumper: Position) -> Arm { Arm { position: bumper, jammed_for: jam_ticks } }
+fn crashed_into(bumper: Position) -> Arm {
+  proved require bumper == left_bumper or bumper == right_bumper
+
+  Arm { position: bumper, jammed_for: jam_ticks }
+}
 
 // Driving against the arm's motion brakes it first.
 fn next_speed(speed: Speed, motor: Motor) -> Speed {

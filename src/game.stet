@@ -50,6 +50,7 @@ pub fn Game.tick(edit self) {
   }
 
   claim rules.are_kept(old @night, @night) and rules.orders_stand(old @night, @night)
+  claim rules.waits_for_orders(old @night, @night)
 
   if @next_request_in > 0 {
     @next_request_in -= 1

@@ -120,7 +120,8 @@ pub fn Jukebox.tick(edit self) -> Record? {
   // Each record that it moves holds the arm for 0.3 s.
   claim if @rack != old @rack { 10 * @reaching_for == 3 * ticks_per_second }
 
-  // The gripper never acts unless it was told to.
+  // Only a crash changes the motor, and the gripper never acts unless it was told to.
+  claim @arm.motor == old @arm.motor or @arm.jammed_for > 0
   claim if not old @is_armed { @rack == old @rack and not @is_armed }
 
   if @song_left > 0 { @song_left -= 1 }

@@ -43,6 +43,7 @@ pub type Night {
   }
   claim every method { rules.are_kept(old self, self) }
   claim every method except [drive] { rules.orders_stand(old self, self) }
+  claim every method except [drive, use_gripper] { rules.waits_for_orders(old self, self) }
 
 pub fn Night.new(take rack: Rack) -> Night {
   // A night begins with a clean tally, an empty line and a whole song.

@@ -1,7 +1,7 @@
 // The rules in NOTES.md, as comparisons of a night before and after one step, such as a key or a
 // tick. Night, Game and the view each claim them, so no layer can undo what the one below it keeps.
 // They read fields, and call as little of the game's own code as they can.
-import ./arm { Dock, top_speed }
+import ./arm { Dock, left_bumper, right_bumper, top_speed }
 import ./night { Night }
 import ./rack { Slot }
 import ./records { Record }
@@ -142,6 +142,15 @@ spec fn keeps_cue(before: Night, after: Night) -> Bool {
   } else {
     cued_record(after) == record
   }
+}
+
+// The machine does nothing unbidden, in any step in which the player doesn't work it. Only a crash
+// changes the motor, and the gripper neither arms itself nor moves a record unless it was armed.
+pub spec fn waits_for_orders(before: Night, after: Night) -> Bool {
+  (was, now) = (before.jukebox, after.jukebox)
+  is_at_bumper = now.arm.position == left_bumper or now.arm.position == right_bumper
+  (now.arm.motor == was.arm.motor or now.arm.jammed_for > 0 and is_at_bumper)
+    and (was.is_armed or not now.is_armed and now.rack == was.rack)
 }
 
 // The record in an armed gripper, if the arm is standing at the turntable.

@@ -27,6 +27,11 @@ pub fn show(edit app: App) {
     any ui.is_pressed(key) returned true { works_motor(key) }
   }
 
+  // The machine does nothing that no key told it to.
+  claim if not was.is_closed() and not rules.waits_for_orders(was, app.game.night) {
+    any ui.is_pressed(key) returned true { works_motor(key) or works_gripper(key) }
+  }
+
   // The clock moves once for each beat of the timer.
   claim before ui.every(_, period) { period == 25ms }
   claim if not was.is_closed() {
