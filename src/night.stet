@@ -36,8 +36,8 @@ pub type Night {
   claim @silent_ticks <= @ticks <= closing_tick
     and @wrong_songs <= @ticks
     and @travel <= top_speed * @ticks
-  // The line fits on its board, and nobody is in it twice.
-  claim @requests.waiting.size <= max_waiting
+  // The line fits on the six rows of its board, and nobody is in it twice.
+  claim @requests.waiting.size <= 6
   claim every customer: Customer {
     @requests.waiting.count(request => request.customer == customer) <= 1
   }
@@ -54,9 +54,18 @@ pub fn Night.new(take rack: Rack) -> Night {
   Night { jukebox: Jukebox.new(rack), requests: Requests.new() }
 }
 
-pub fn Night.minute(self) -> Int { @ticks / ticks_per_minute }
+pub fn Night.minute(self) -> Int {
+  claim result == @ticks / 40
 
-pub fn Night.is_closed(self) -> Bool { @ticks >= closing_tick }
+  @ticks / ticks_per_minute
+}
+
+pub fn Night.is_closed(self) -> Bool {
+  // The diner closes after four minutes of play, and for no other reason.
+  claim result == (@ticks >= 4 * 60 * 40)
+
+  @ticks >= closing_tick
+}
 
 pub fn Night.ask(edit self, customer: Customer, record: Record) {
   proved require record != @jukebox.rack.turntable
@@ -118,6 +127,10 @@ pub fn Night.tick(edit self) {
         == old @wrong_songs + Int(waiting_for(old self, @jukebox.rack.turntable).size == 0)
   }
 
+  // Only `ask` adds to the line, so nobody gets around its rules.
+  claim @requests.waiting.size + @requests.served.size
+    == old @requests.waiting.size + old @requests.served.size
+
   if @is_closed() { return }
 
   @ticks += 1
@@ -140,10 +153,16 @@ spec fn waiting_for(night: Night, record: Record) -> [Request] {
 
 // In cents. It rounds up, as the seconds on the screen do, so that the two agree.
 pub fn Night.silence_fine(self) -> Int {
+  claim result == (@silent_ticks + 3) / 4
+
   (@silent_ticks * fine_per_silent_second).ceil_div(ticks_per_second)
 }
 
-pub fn Night.wrong_song_fine(self) -> Int { @wrong_songs * fine_per_wrong_song }
+pub fn Night.wrong_song_fine(self) -> Int {
+  claim result == 50 * @wrong_songs
+
+  @wrong_songs * fine_per_wrong_song
+}
 
 // The tips less the fines, which can leave the player owing.
 pub fn Night.takings(self) -> Int {
