@@ -16,6 +16,15 @@ pub spec fn are_kept(before: Night, after: Night) -> Bool {
     and moves_records_at_rest(before, after)
 }
 
+// A night that's yet to begin has a clean tally and an empty line.
+pub spec fn is_fresh(night: Night) -> Bool {
+  night.ticks == 0
+    and night.silent_ticks == 0
+    and night.wrong_songs == 0
+    and night.requests.waiting.is_empty()
+    and night.requests.served.is_empty()
+}
+
 spec fn elapsed(before: Night, after: Night) -> Int { after.ticks - before.ticks }
 
 spec fn starts_song(before: Night, after: Night) -> Bool {

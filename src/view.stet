@@ -22,6 +22,15 @@ pub fn show(edit app: App) {
   claim if not was.is_closed() { rules.are_kept(was, app.game.night) }
   claim if not was.is_closed() and old app.is_paused { app.game.night == was }
 
+  // A pause lasts until the player ends it, and p or Esc always begins one during play.
+  claim if old app.is_paused and not app.is_paused {
+    any ui.is_pressed(key) returned true { key is :enter | :char(' ') | :char('p') }
+  }
+
+  claim if not was.is_closed() and not old app.is_paused {
+    app.is_paused == any ui.is_pressed(key) returned true { key is :escape | :char('p') }
+  }
+
   // Only a key that drives or brakes calls off a cue or a stop. A second Space or a pause doesn't.
   claim if not was.is_closed() and not rules.orders_stand(was, app.game.night) {
     any ui.is_pressed(key) returned true { works_motor(key) }
@@ -41,6 +50,11 @@ pub fn show(edit app: App) {
   // Only Enter or r dismisses the tally.
   claim if was.is_closed() and app.game.night != was {
     any ui.is_pressed(key) returned true { key is :enter | :char('r') }
+  }
+
+  // The next night waits for the player, and nothing is carried over into its tally.
+  claim if was.is_closed() and app.game.night != was {
+    app.is_paused and rules.is_fresh(app.game.night)
   }
 
   if ui.is_pressed(:char('q')) { ui.quit() }

@@ -279,7 +279,9 @@ test "after closing, r replays the night and Enter begins the next" {
   (key, number) = each(("r", 1), ("\r", 2))
   var player = Player.at_closing()
   player.press(key)
+  player.wait(1s)
   expect player.app.game.night == Game.new(u32(number)).night
+  expect player.screen().contains("Night {number}")
 
   player.press(" ")
   player.wait(1s)
@@ -334,6 +336,17 @@ test "the night stands still while the terminal is too small" {
   expect column_of(player.screen(), "8:01 pm") == 22
   player.wait(1s)
   expect player.app.game.night.ticks == 80
+}
+
+test "a pause outlasts a terminal that's too small" {
+  var player = Player.new()
+  player.wait(1s)
+  player.press("p")
+  player.session.resize((20, 10))
+  player.wait(1s)
+  player.session.resize((80, 24))
+  player.wait(1s)
+  expect player.screen().contains("Paused") and player.app.game.night.ticks == 40
 }
 
 test "q quits at any size" (columns: u8, rows: u8) {
