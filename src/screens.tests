@@ -1,10 +1,12 @@
 // What the screen has to say about a night. Amounts and positions are worked out afresh here, and
 // not by the views' helpers, so that a slip in one of those shows.
+import extra/tui { Frame }
 import ./customers { Customer }
 import ./jukebox { Jukebox }
 import ./night { Night }
 import ./records { Record }
 import ./requests { Request }
+import ./stage { Ink }
 
 // The words in these columns of a row, with one space between each two.
 fn words_at(screen: Str, row: Int, from: Int = 0, to: Int = 80) -> Text {
@@ -113,6 +115,41 @@ fn has_heart(record: Record, night: Night) -> Bool {
   Customer.all.any(
     fan => fan.favorite == record and (night.ticks < fan.leaves * 40 or night.is_closed())
   )
+}
+
+fn ink_at(frame: Frame, row: Int, column: Int) -> Ink? {
+  var end = 0
+  for run in frame.runs()[row] {
+    end += run.text.char_count()
+    if column < end {
+      return Ink.all.first_where(ink => ink.style().color == run.style.color)
+    }
+  }
+
+  none
+}
+
+// Gold is for a request, pink for a favorite and red for trouble.
+pub fn check_colors(frame: Frame, night: Night) {
+  (jukebox, waiting) = (night.jukebox, night.requests.waiting)
+  for slot, held in jukebox.rack.slots {
+    record = held else continue
+    unasked: Ink = if has_heart(record, night) { :pink } else { :teal }
+    is_wanted = waiting.any(request => request.record == record)
+    expect ink_at(frame, 5, 11 + 3 * slot) == if is_wanted { Ink.gold } else { unasked }
+  }
+
+  // These are a tip, the turntable's border, a bumper and the hint.
+  for place, request in waiting {
+    expect (ink_at(frame, 16 + place, 49) == :red) == (request.passed_over > 0)
+  }
+
+  expect (ink_at(frame, 3, 2) == :red) == (jukebox.song_left == 0)
+
+  hint = words_at(frame.text(), 12)
+  is_crash = hint.starts_with("CLANG!") or hint == "Too fast to stop!"
+  expect (ink_at(frame, 10, 0) == :red) == is_crash
+  expect (ink_at(frame, 12, 40) == :red) == (is_crash or hint.contains("nobody has asked"))
 }
 
 // Presses Space on a copy of the machine, and runs it until the arm crashes or has come to rest.

@@ -194,6 +194,7 @@ test "all night long, the screen says what's really so" {
       screens.check_diner(screen, player.app.game.night)
       screens.check_machine(screen, player.app.game.night)
       screens.check_guidance(screen, player.app.game.night)
+      screens.check_colors(player.frame(), player.app.game.night)
     }
 
     erratic.play_tick(edit player.app.game)
