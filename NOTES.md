@@ -3,6 +3,8 @@
 ## Open questions about the spec
 - Does "how many later requests were played ahead" count requests or songs? It counts requests here, so one song that answers three later requests passes an earlier customer over three times. Requests that the same song answers aren't ahead of each other.
 - The spec doesn't say what a wrong song is. Here it's a record that nobody is waiting for when it starts to play.
+- Should q ask before it ends a night? Here it quits at once, though it's next to a and w, and the night and its tally are lost.
+- Should the letter keys work with Caps Lock on? Here capitals are ignored, even P and Q. The arrows, Space and Esc still work.
 
 ## Rules that must always hold
 1. No record is ever lost or doubled. Each is in exactly one slot, in the gripper or on the turntable.
@@ -11,6 +13,7 @@
 4. The tally is honest. Silence is counted only while no song plays, a song is wrong only if nobody was waiting for it, and nothing changes after closing time.
 5. If I cue a record before the song fades, there's no silence, and the song isn't cut short.
 6. The arm stays on its rail, stops where the marker says it will, and moves a record only where it's standing still.
+7. The machine does nothing that I didn't tell it to, and a pause lasts until I end it.
 
 ## Other rules
 - The night runs from 8:00 to midnight, at a minute a second. It stops on the stroke, even in the middle of a song. Those still waiting tip nothing, and cost nothing.
