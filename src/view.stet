@@ -11,8 +11,13 @@ import ./rules
 import ./stage { Ink }
 import ./ticks { tick_length }
 
-// A night waits for the player before it begins.
-pub type App { game: Game, is_paused: Bool = true }
+// Where the player is in a night. Once the night has closed, its tally shows whatever the phase.
+type Phase =
+  | unopened  // waiting behind the instructions
+  | playing
+  | paused
+
+pub type App { game: Game, phase: Phase = :unopened }
 
 pub fn App.new(number: NightNumber) -> App { App { game: Game.new(number) } }
 
@@ -20,15 +25,15 @@ pub fn App.new(number: NightNumber) -> App { App { game: Game.new(number) } }
 pub fn show(edit app: App) {
   spec was = old app.game.night
   claim if not was.is_closed() { rules.are_kept(was, app.game.night) }
-  claim if not was.is_closed() and old app.is_paused { app.game.night == was }
+  claim if not was.is_closed() and old app.phase != :playing { app.game.night == was }
 
   // A pause lasts until the player ends it, and p or Esc always begins one during play.
-  claim if old app.is_paused and not app.is_paused {
+  claim if old app.phase != :playing and app.phase == :playing {
     any ui.is_pressed(key) returned true { key is :enter | :char(' ') | :char('p') }
   }
 
-  claim if not was.is_closed() and not old app.is_paused {
-    app.is_paused == any ui.is_pressed(key) returned true { key is :escape | :char('p') }
+  claim if not was.is_closed() and old app.phase == :playing {
+    (app.phase != :playing) == any ui.is_pressed(key) returned true { key is :escape | :char('p') }
   }
 
   // Only a key that drives or brakes calls off a cue or a stop. A second Space or a pause doesn't.
@@ -54,7 +59,7 @@ pub fn show(edit app: App) {
 
   // The next night waits for the player, and nothing is carried over into its tally.
   claim if was.is_closed() and app.game.night != was {
-    app.is_paused and rules.is_fresh(app.game.night)
+    app.phase == :unopened and rules.is_fresh(app.game.night)
   }
 
   if ui.is_pressed(:char('q')) { ui.quit() }
@@ -87,10 +92,10 @@ fn handle_events(edit app: App) {
     // Neither of these keys is used in play, so a late press can't dismiss the tally.
     if ui.is_pressed(:enter) { app = App.new(app.game.number +% 1) }
     if ui.is_pressed(:char('r')) { app = App.new(app.game.number) }
-  } else if app.is_paused {
-    if is_any_pressed([:enter, :char(' '), :char('p')]) { app.is_paused = false }
+  } else if app.phase != :playing {
+    if is_any_pressed([:enter, :char(' '), :char('p')]) { app.phase = :playing }
   } else {
-    if is_any_pressed([:char('p'), :escape]) { app.is_paused = true }
+    if is_any_pressed([:char('p'), :escape]) { app.phase = :paused }
     play(edit app.game)
   }
 }
@@ -115,18 +120,25 @@ fn draw(edit frame: Frame, app: App) {
   if night.is_closed() {
     closing_view.draw(edit frame, app.game)
     put_keys(edit frame, "Enter next night   r replay this night   q quit")
-  } else if not app.is_paused {
-    diner_view.draw(edit frame, night)
-    put_keys(
-      edit frame,
-      "← → drive   ↓ brake   Space brake and grab, file or play   p pause   q quit",
-    )
-  } else if night.ticks == 0 {
-    help_view.draw(edit frame, "Night {app.game.number}")
-    put_keys(edit frame, "Space open the diner   q quit")
-  } else {
-    help_view.draw(edit frame, "Paused")
-    put_keys(edit frame, "Space carry on   q quit")
+    return
+  }
+
+  match app.phase {
+    :unopened => {
+      help_view.draw(edit frame, "Night {app.game.number}")
+      put_keys(edit frame, "Space open the diner   q quit")
+    }
+    :playing => {
+      diner_view.draw(edit frame, night)
+      put_keys(
+        edit frame,
+        "← → drive   ↓ brake   Space brake and grab, file or play   p pause   q quit",
+      )
+    }
+    :paused => {
+      help_view.draw(edit frame, "Paused")
+      put_keys(edit frame, "Space carry on   q quit")
+    }
   }
 }
 

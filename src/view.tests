@@ -325,6 +325,12 @@ test "p or Esc pauses, and Space, Enter or p carries on" {
   expect player.screen().contains("8:02 pm")
 }
 
+test "a pause before the first tick is a pause, since the diner has opened" {
+  var player = Player.new()
+  player.press("p")
+  expect player.app.game.night.ticks == 0 and player.screen().contains("Paused")
+}
+
 test "the night stands still while the terminal is too small" {
   var player = Player.new()
   player.wait(1s)
