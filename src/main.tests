@@ -10,20 +10,36 @@ with Env = FakeEnv.new(),
   Stdout, Console = FakeStdout.new(),
   Terminal = FakeTerminal.new()
 
-test "q quits, and the terminal is put back" {
-  // If the q were lost, the program would rightly keep running.
+test "q and then y quits, and the terminal is put back" {
+  // If a key were lost, the program would rightly keep running.
   run_as_written()
   Stdin.after(1s, " d")
   Stdin.after(2s, "q")
+  Stdin.after(3s, "y")
   expect main() == 0 and Terminal.mode is :normal
-  expect Stdout.out.contains("►")
+  expect Stdout.out.contains("►") and Stdout.out.contains("Quit, and lose this night?")
+}
+
+test "q quits at once before the diner opens" {
+  run_as_written()
+  Stdin.after(1s, "q")
+  expect main() == 0 and Terminal.mode is :normal
+}
+
+test "a slip on q doesn't end the program, and Ctrl-C still does at the question" {
+  run_as_written()
+  Stdin.after(1s, " ")
+  Stdin.after(2s, each("q", "qqq", "\x1bq", "\x1bq\x1bq"))
+  Stdin.after(5s, "\x03")
+  expect main() == 130 and Terminal.mode is :normal
+  expect Stdout.out.contains("Quit, and lose this night?")
 }
 
 test "Esc pauses even if another key comes right behind it" {
   run_as_written()
   Stdin.after(1s, " ")
   Stdin.after(2s, "\x1b{each("d", "s", "\x1b[C")}")
-  Stdin.after(20s, "q")
+  Stdin.after(20s, "qy")
   expect main() == 0
   expect Stdout.out.contains("Paused") and not Stdout.out.contains("SILENCE!")
 }
@@ -36,6 +52,7 @@ test "Ctrl-C isn't a success" {
 
 test "the terminal is put back after SIGTERM" {
   run_as_written()  // If the signal were lost, the program would rightly keep running.
+  Stdin.after(500ms, each("x", " q"))  // It's on the first screen, or at the question.
   Signals.after(1s, :term)
   _ = main()
   expect Terminal.mode is :normal and Signals.exit_signal == :term

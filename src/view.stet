@@ -7,6 +7,7 @@ import ./game { Game, NightNumber }
 import ./help_view
 import ./machine_view
 import ./night { Night }
+import ./question_view
 import ./rules
 import ./stage { Ink }
 import ./ticks { tick_length }
@@ -16,6 +17,7 @@ type Phase =
   | unopened  // waiting behind the instructions
   | playing
   | paused
+  | asking  // paused, with the question of whether to quit on the screen
 
 pub type App { game: Game, phase: Phase = :unopened }
 
@@ -27,13 +29,14 @@ pub fn show(edit app: App) {
   claim if not was.is_closed() { rules.are_kept(was, app.game.night) }
   claim if not was.is_closed() and old app.phase != :playing { app.game.night == was }
 
-  // A pause lasts until the player ends it, and p or Esc always begins one during play.
+  // A pause lasts until the player ends it, and p, Esc or q always begins one during play.
   claim if old app.phase != :playing and app.phase == :playing {
     any ui.is_pressed(key) returned true { key is :enter | :char(' ') | :char('p') }
   }
 
   claim if not was.is_closed() and old app.phase == :playing {
-    (app.phase != :playing) == any ui.is_pressed(key) returned true { key is :escape | :char('p') }
+    (app.phase != :playing)
+      == any ui.is_pressed(key) returned true { key is :escape | :char('p') | :char('q') }
   }
 
   // Only a key that drives or brakes calls off a cue or a stop. A second Space or a pause doesn't.
@@ -62,17 +65,11 @@ pub fn show(edit app: App) {
     app.phase == :unopened and rules.is_fresh(app.game.night)
   }
 
-  if ui.is_pressed(:char('q')) { ui.quit() }
-
   ui.with_size((columns, rows) => {
     // The night stands still while the player can't see all of it.
     claim if columns < 80 or rows < 24 { app.game.night == old app.game.night }
 
-    if columns < stage.columns or rows < stage.rows {
-      return ui.text(
-        "The jukebox needs a terminal of {stage.columns} by {stage.rows}, and this is {columns} by {rows}. Enlarge it, or press q to quit."
-      )
-    }
+    if columns < stage.columns or rows < stage.rows { return show_too_small(columns, rows) }
 
     handle_events(edit app)
     ui.canvas(
@@ -87,18 +84,58 @@ spec fn works_motor(key: Key) -> Bool {
 
 spec fn works_gripper(key: Key) -> Bool { key is :up | :char('w') | :char(' ') }
 
+// There's no room for the question here, so q doesn't ask it.
+fn show_too_small(columns: Size, rows: Size) {
+  if ui.is_pressed(:char('q')) { ui.quit() }
+  ui.text(
+    "The jukebox needs a terminal of {stage.columns} by {stage.rows}, and this is {columns} by {rows}. Enlarge it, or press q to quit."
+  )
+}
+
 fn handle_events(edit app: App) {
   if app.game.night.is_closed() {
+    if ui.is_pressed(:char('q')) { ui.quit() }
+
     // Neither of these keys is used in play, so a late press can't dismiss the tally.
     if ui.is_pressed(:enter) { app = App.new(app.game.number +% 1) }
     if ui.is_pressed(:char('r')) { app = App.new(app.game.number) }
-  } else if app.phase != :playing {
-    if is_any_pressed([:enter, :char(' '), :char('p')]) { app.phase = :playing }
-  } else {
-    if is_any_pressed([:char('p'), :escape]) { app.phase = :paused }
-    play(edit app.game)
+    return
+  }
+
+  match app.phase {
+    :unopened => {
+      if ui.is_pressed(:char('q')) { ui.quit() }
+      if is_told_to_play() { app.phase = :playing }
+    }
+    :playing => {
+      if ui.is_pressed(:char('q')) {
+        app.phase = :asking
+      } else if is_any_pressed([:char('p'), :escape]) {
+        app.phase = :paused
+      } else {
+        play(edit app.game)
+      }
+    }
+    :paused => {
+      if ui.is_pressed(:char('q')) {
+        app.phase = :asking
+      } else if is_told_to_play() {
+        app.phase = :playing
+      }
+    }
+    :asking => {
+      if ui.is_pressed(:char('y')) {
+        ui.quit()
+      } else if is_any_pressed([:char('n'), :escape]) {
+        app.phase = :paused
+      } else if is_told_to_play() {
+        app.phase = :playing
+      }
+    }
   }
 }
+
+fn is_told_to_play() -> Bool { is_any_pressed([:enter, :char(' '), :char('p')]) }
 
 fn play(edit game: Game) {
   // Each press reaches the machine, and nothing else works it.
@@ -139,6 +176,7 @@ fn draw(edit frame: Frame, app: App) {
       help_view.draw(edit frame, "Paused")
       put_keys(edit frame, "Space carry on   q quit")
     }
+    :asking => question_view.draw(edit frame)
   }
 }
 

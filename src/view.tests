@@ -11,18 +11,21 @@ const left = "\x1b[D"
 const right = "\x1b[C"
 const down = "\x1b[B"
 const up = "\x1b[A"
+const escape = "\x1b"
+
+const question = "Quit, and lose this night?"
 
 // Runs the view with no terminal.
 type Player { app: App, session: ui.Session }
 
-fn Player.before_opening() -> Player {
-  var player = Player { app: App.new(1), session: ui.Session.new((80, 24)) }
+fn Player.before_opening(number: NightNumber = 1) -> Player {
+  var player = Player { app: App.new(number), session: ui.Session.new((80, 24)) }
   _ = player.screen()
   player
 }
 
-fn Player.new() -> Player {
-  var player = Player.before_opening()
+fn Player.new(number: NightNumber = 1) -> Player {
+  var player = Player.before_opening(number)
   player.press(" ")
   player
 }
@@ -34,7 +37,7 @@ fn Player.frame(edit self) -> Frame {
 fn Player.screen(edit self) -> Text { @frame().text() }
 
 fn Player.press(edit self, keys: Str) {
-  @session.send_keys(keys)
+  @session.send_keys(keys, uses_alt: false)
   _ = @screen()
 }
 
@@ -114,8 +117,8 @@ test "playing the second request first pays its tip, and lowers the first one's"
 }
 
 // Has Mabel's request waiting at the turntable, a few seconds before the opening song ends.
-fn Player.with_cue() -> Player {
-  var player = Player.new()
+fn Player.with_cue(number: NightNumber = 1) -> Player {
+  var player = Player.new(number)
   player.press_at(player.slot_of(:cherry_cola), " ")
   player.press_at(:turntable, " ")
   expect player.screen().contains("C is cued, and plays when this song ends.")
@@ -210,8 +213,8 @@ test "all night long, the screen says what's really so" {
   }
 }
 
-fn Player.at_closing() -> Player {
-  var player = Player.new()
+fn Player.at_closing(number: NightNumber = 1) -> Player {
+  var player = Player.new(number)
   autopilot.play_until(edit player.app.game, closing_minute, :thoughtful, thinking_ticks: 40)
   player
 }
@@ -356,9 +359,147 @@ test "a pause outlasts a terminal that's too small" {
   expect player.screen().contains("Paused") and player.app.game.night.ticks == 40
 }
 
-test "q quits at any size" (columns: u8, rows: u8) {
+test "at any size, q asks if the night can be seen, and otherwise quits" (columns: u8, rows: u8) {
   var player = Player.new()
   player.session.resize((columns, rows))
+  player.press("q")
+  if columns >= 80 and rows >= 24 {
+    expect player.is_asked()
+    player.press("y")
+  }
+
+  expect player.session.has_quit()
+}
+
+fn Player.is_asked(edit self) -> Bool { @screen().contains(question) and not @session.has_quit() }
+
+test "the question names its keys, and leaves the rack and the arm in view" {
+  var player = Player.with_cue()
+  player.press(each("q", "pq", "{escape}q"))
+  expect player.is_asked()
+
+  screen = player.screen()
+  screens.check_machine(screen, player.app.game.night)
+  expect has_row(screen, [" y ", "Quit"]) and has_row(screen, ["Space, Enter or p", "Carry on"])
+  expect has_row(screen, ["n or Esc", "pause"])
+}
+
+test "the question stops a moving arm, ignores other keys, and then lets the arm go on" {
+  var player = Player.new(42)
+  player.press("d")
+  player.wait(500ms)
+  var undisturbed = copy player.app.game
+  player.press("q")
+  asked = player.screen()
+  player.wait(3s)
+  expect player.is_asked() and player.screen() == asked
+
+  for key in ["q", "a", "s", "w", "d", "r", "x", "\t", left, right, down, up] {
+    player.press(key)
+    expect player.is_asked() and player.screen() == asked
+  }
+
+  player.press(each(" ", "\r", "p"))
+  expect player.app.game.night == undisturbed.night and player.screen().contains("►")
+
+  // It's the same night from here on, down to who asks for what.
+  player.wait(10s)
+  for _ in 0..400 { undisturbed.tick() }
+  expect player.app.game.night == undisturbed.night
+}
+
+test "a jam, or a Space that hasn't acted yet, is still there after the question" {
+  (first, time, then, hint) = each(("a", 1s, "", "CLANG!"), ("d", 500ms, " ", "Braking…"))
+  var player = Player.new(42)
+  player.press(first)
+  player.wait(time)
+  player.press(then)
+  before = player.app.game.night
+
+  player.press("q")
+  player.wait(3s)
+  player.press(each(" ", "n "))
+  expect player.app.game.night == before and player.screen().contains(hint)
+}
+
+test "a cue outlasts the question, and follows the song with no gap" {
+  var player = Player.with_cue(42)
+  player.press("q")
+  player.wait(15s)
+  player.press("\r")
+  expect player.screen().contains("C is cued")
+
+  player.wait_for_song_to_end()
+  expect has_row(player.screen(), ["♪ Cherry Cola Kiss", "Mabel tips $1.00"])
+  expect player.screen().contains("Silence 0.0s")
+}
+
+test "y quits at the question, and does nothing in play" {
+  var player = Player.new(42)
+  player.press("y")
+  player.wait(1s)
+  expect not player.session.has_quit() and player.app.game.night.ticks == 40
+
+  player.press("qy")
+  expect player.session.has_quit()
+}
+
+test "n or Esc leaves the night paused, where y does nothing" {
+  var player = Player.new(42)
+  for answer in ["n", escape] {
+    player.press("q")
+    expect player.is_asked()
+
+    player.press(answer)
+    paused = player.screen()
+    expect paused.contains("Paused") and paused.contains("1. Fetch") and not player.is_asked()
+
+    player.press("y")
+    player.wait(1s)
+    expect player.screen() == paused and not player.session.has_quit()
+  }
+
+  player.press(" ")
+  player.wait(1s)
+  expect player.screen().contains("8:01 pm")
+}
+
+test "q quits at once where there's nothing to lose, and y and n do nothing there" {
+  var player = if each(true, false) { Player.before_opening(42) } else { Player.at_closing(42) }
+  before = player.screen()
+  player.press("yn")
+  expect player.screen() == before and not player.session.has_quit()
+
+  player.press("q")
+  expect player.session.has_quit()
+}
+
+test "q asks on the last tick of a night, and not before the next night opens" {
+  var player = Player.new(42)
+  while player.app.game.night.ticks < 4 * 60 * 40 - 1 { player.app.game.tick() }
+  player.press("q")
+  player.wait(1s)
+  expect player.is_asked()
+
+  player.press(" ")
+  player.wait(tick_length)
+  player.press("{each("r", "\r")}q")
+  expect player.session.has_quit()
+}
+
+test "in a terminal that's too small, the question waits and q quits" {
+  small = each((79, 24), (80, 23), (0, 0))
+  var player = Player.new(42)
+  player.press("q")
+  (asked, before) = (player.screen(), player.app.game.night)
+
+  player.session.resize(small)
+  player.press(each("y ", "n", "p", "\r", escape))
+  player.wait(1s)
+  player.session.resize((80, 24))
+  expect player.is_asked() and player.screen() == asked and player.app.game.night == before
+
+  player.session.resize(small)
   player.press("q")
   expect player.session.has_quit()
 }
