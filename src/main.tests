@@ -29,7 +29,7 @@ test "q quits at once before the diner opens" {
 test "a slip on q doesn't end the program, and Ctrl-C still does at the question" {
   run_as_written()
   Stdin.after(1s, " ")
-  Stdin.after(2s, each("q", "qqq", "\x1bq", "\x1bq\x1bq"))
+  Stdin.after(2s, each("q", "Q", "qqq", "\x1bq", "\x1bQ", "\x1bq\x1bq"))
   Stdin.after(5s, "\x03")
   expect main() == 130 and Terminal.mode is :normal
   expect Stdout.out.contains("Quit, and lose this night?")
@@ -42,6 +42,19 @@ test "Esc pauses even if another key comes right behind it" {
   Stdin.after(20s, "qy")
   expect main() == 0
   expect Stdout.out.contains("Paused") and not Stdout.out.contains("SILENCE!")
+}
+
+test "F1, F2 and F4 aren't taken for P, Q and S" {
+  run_as_written()
+  Env.arguments = ["--night", "42"]
+  Stdin.after(1s, " D")
+  Stdin.after(1100ms, "\x1bOP\x1bOQ\x1bOS")
+  Stdin.after(10s, "\x03")
+  expect main() == 130
+
+  // Nothing braked the arm, so it ran into the far bumper.
+  expect Stdout.out.contains("CLANG!")
+  expect not Stdout.out.contains("Paused") and not Stdout.out.contains("lose this night")
 }
 
 test "Ctrl-C isn't a success" {

@@ -31,12 +31,13 @@ pub fn show(edit app: App) {
 
   // A pause lasts until the player ends it, and p, Esc or q always begins one during play.
   claim if old app.phase != :playing and app.phase == :playing {
-    any ui.is_pressed(key) returned true { key is :enter | :char(' ') | :char('p') }
+    any ui.is_pressed(key) returned true { key is :enter | :char(' ') | :char('p' | 'P') }
   }
 
   claim if not was.is_closed() and old app.phase == :playing {
-    (app.phase != :playing)
-      == any ui.is_pressed(key) returned true { key is :escape | :char('p') | :char('q') }
+    (app.phase != :playing) == any ui.is_pressed(key) returned true {
+      key is :escape | :char('p' | 'P') | :char('q' | 'Q')
+    }
   }
 
   // Only a key that drives or brakes calls off a cue or a stop. A second Space or a pause doesn't.
@@ -57,7 +58,7 @@ pub fn show(edit app: App) {
 
   // Only Enter or r dismisses the tally.
   claim if was.is_closed() and app.game.night != was {
-    any ui.is_pressed(key) returned true { key is :enter | :char('r') }
+    any ui.is_pressed(key) returned true { key is :enter | :char('r' | 'R') }
   }
 
   // The next night waits for the player, and nothing is carried over into its tally.
@@ -79,14 +80,14 @@ pub fn show(edit app: App) {
 }
 
 spec fn works_motor(key: Key) -> Bool {
-  key is :left | :right | :down | :char('a') | :char('d') | :char('s')
+  key is :left | :right | :down | :char('a' | 'A') | :char('d' | 'D') | :char('s' | 'S')
 }
 
-spec fn works_gripper(key: Key) -> Bool { key is :up | :char('w') | :char(' ') }
+spec fn works_gripper(key: Key) -> Bool { key is :up | :char('w' | 'W') | :char(' ') }
 
 // There's no room for the question here, so q doesn't ask it.
 fn show_too_small(columns: Size, rows: Size) {
-  if ui.is_pressed(:char('q')) { ui.quit() }
+  if is_pressed(:char('q')) { ui.quit() }
   ui.text(
     "The jukebox needs a terminal of {stage.columns} by {stage.rows}, and this is {columns} by {rows}. Enlarge it, or press q to quit."
   )
@@ -94,21 +95,21 @@ fn show_too_small(columns: Size, rows: Size) {
 
 fn handle_events(edit app: App) {
   if app.game.night.is_closed() {
-    if ui.is_pressed(:char('q')) { ui.quit() }
+    if is_pressed(:char('q')) { ui.quit() }
 
     // Neither of these keys is used in play, so a late press can't dismiss the tally.
-    if ui.is_pressed(:enter) { app = App.new(app.game.number +% 1) }
-    if ui.is_pressed(:char('r')) { app = App.new(app.game.number) }
+    if is_pressed(:enter) { app = App.new(app.game.number +% 1) }
+    if is_pressed(:char('r')) { app = App.new(app.game.number) }
     return
   }
 
   match app.phase {
     :unopened => {
-      if ui.is_pressed(:char('q')) { ui.quit() }
+      if is_pressed(:char('q')) { ui.quit() }
       if is_told_to_play() { app.phase = :playing }
     }
     :playing => {
-      if ui.is_pressed(:char('q')) {
+      if is_pressed(:char('q')) {
         app.phase = :asking
       } else if is_any_pressed([:char('p'), :escape]) {
         app.phase = :paused
@@ -117,14 +118,14 @@ fn handle_events(edit app: App) {
       }
     }
     :paused => {
-      if ui.is_pressed(:char('q')) {
+      if is_pressed(:char('q')) {
         app.phase = :asking
       } else if is_told_to_play() {
         app.phase = :playing
       }
     }
     :asking => {
-      if ui.is_pressed(:char('y')) {
+      if is_pressed(:char('y')) {
         ui.quit()
       } else if is_any_pressed([:char('n'), :escape]) {
         app.phase = :paused
@@ -149,7 +150,13 @@ fn play(edit game: Game) {
   if ui.every("tick", tick_length) { game.tick() }
 }
 
-fn is_any_pressed(keys: [Key]) -> Bool { keys.any(key => ui.is_pressed(key)) }
+// A small letter stands for its capital too, so that Caps Lock makes no difference.
+fn is_pressed(key: Key) -> Bool {
+  if ui.is_pressed(key) { return true }
+  key is :char(letter) and letter is 'a'..='z' and ui.is_pressed(:char(letter.upper_ascii()))
+}
+
+fn is_any_pressed(keys: [Key]) -> Bool { keys.any(key => is_pressed(key)) }
 
 fn draw(edit frame: Frame, app: App) {
   night = app.game.night

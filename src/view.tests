@@ -504,6 +504,79 @@ test "in a terminal that's too small, the question waits and q quits" {
   expect player.session.has_quit()
 }
 
+test "a night can be played, paused and quit with Caps Lock on" {
+  var player = Player.new(42)
+  for (key, motor) in [("D", "right"), ("A", "left"), ("S", "brake")] {
+    player.press(key)
+    expect player.app.game.night.jukebox.arm.motor.name == motor
+  }
+
+  player.press_at(player.slot_of(:nickel), "W")
+  expect player.screen().contains("╘N╛")
+
+  for (key, shown) in [("P", "Paused"), ("P", "Requests"), ("Q", question), ("N", "Paused")] {
+    player.press(key)
+    expect player.screen().contains(shown) and not player.session.has_quit()
+  }
+
+  player.press("QY")
+  expect player.session.has_quit()
+}
+
+test "on the closing tally, R brings the night back unopened and Q quits" {
+  var player = Player.at_closing(42)
+  player.press("R")
+  player.wait(1s)
+  expect player.app.game.night == Game.new(42).night
+  expect player.screen().contains("Night 42") and player.screen().contains("Space open the diner")
+
+  player = Player.at_closing(42)
+  player.press("Q")
+  expect player.session.has_quit()
+}
+
+type Scene = opening | play | pause | question | tally | too_small
+
+// Once the diner is open, the arm is moving right, so that any key that works it shows.
+fn Player.in_scene(scene: Scene) -> Player {
+  if scene is :opening { return Player.before_opening(42) }
+  var player = Player.new(42)
+  player.press(right)
+  player.wait(100ms)
+  match scene {
+    :opening | :play => {}
+    :pause => player.press("p")
+    :question => player.press("q")
+    :tally => while not player.app.game.night.is_closed() { player.app.game.tick() }
+    :too_small => player.session.resize((79, 24))
+  }
+
+  player
+}
+
+// What has come of some keys in a scene, a moment after they're pressed.
+fn outcome(scene: Scene, keys: Str) -> (Bool, Phase, Night, Text) {
+  var player = Player.in_scene(scene)
+  player.press(keys)
+  player.wait(100ms)
+  screen = player.screen()
+  (player.session.has_quit(), player.app.phase, player.app.game.night, screen)
+}
+
+test "on every screen, each capital does just what its small letter does" {
+  (scene, letter) = (each(Scene.all), each("abcdefghijklmnopqrstuvwxyz".char_list()))
+
+  // The arm is turned around first, or else d would have nothing to change.
+  first = if letter == 'd' { left } else { "" }
+  expect outcome(scene, "{first}{letter.upper_ascii()}") == outcome(scene, "{first}{letter}")
+}
+
+// These are F1 to F4 as xterm sends them, and F1 and F4 as Linux's console does.
+test "on every screen, a function key does nothing, though it's sent with a capital in it" {
+  (scene, key) = (each(Scene.all), each("OP", "OQ", "OR", "OS", "[[A", "[[D"))
+  expect outcome(scene, "{escape}{key}") == outcome(scene, "")
+}
+
 test "whatever is pressed, the screen shows each record in exactly one place" (
   presses: List<(u8, u8)>,
 ) {
