@@ -21,24 +21,86 @@ type Phase =
 
 pub type App { game: Game, phase: Phase = :unopened }
 
-pub fn App.new(number: NightNumber) -> App { App { game: Game.new(number) } }
+pub fn App.new(number: NightNumber) -> App {
+  claim result.phase == :unopened and rules.is_fresh(result.game.night)
+
+  App { game: Game.new(number) }
+}
 
 // This runs again after every key or timer, so the state changes only inside a handler.
 pub fn show(edit app: App) {
   spec was = old app.game.night
   claim if not was.is_closed() { rules.are_kept(was, app.game.night) }
-  claim if not was.is_closed() and old app.phase != :playing { app.game.night == was }
 
-  // A pause lasts until the player ends it, and p, Esc or q always begins one during play.
-  claim if old app.phase != :playing and app.phase == :playing {
-    any ui.is_pressed(key) returned true { key is :enter | :char(' ') | :char('p' | 'P') }
+  // A pause or the question leaves the night and the crowd's luck exactly as they were, from the
+  // key that stops play to the key that carries on.
+  claim if not was.is_closed() and (old app.phase != :playing or app.phase != :playing) {
+    identical(app.game, old app.game)
   }
 
+  // A pause or the question lasts until the player ends it, and Space, Enter or p always does.
+  claim if old app.phase != :playing and app.phase == :playing {
+    any ui.is_pressed(key) returned true { carries_on(key) }
+  }
+
+  claim if not was.is_closed() and old app.phase != :playing {
+    (app.phase == :playing) == any ui.is_pressed(key) returned true { carries_on(key) }
+  }
+
+  // During play, p or Esc always pauses, and nothing else does.
   claim if not was.is_closed() and old app.phase == :playing {
-    (app.phase != :playing) == any ui.is_pressed(key) returned true {
-      key is :escape | :char('p' | 'P') | :char('q' | 'Q')
+    (app.phase == :paused)
+      == any ui.is_pressed(key) returned true { key is :escape | :char('p' | 'P') }
+  }
+
+  // In play or in a pause, q always asks if there's room to, and nothing else does.
+  claim if not was.is_closed()
+      and old app.phase is :playing | :paused
+      and not is_too_small returned true {
+    (app.phase == :asking) == any ui.is_pressed(key) returned true { key is :char('q' | 'Q') }
+  }
+
+  // At the question, n or Esc always leaves the night paused, and nothing else does.
+  claim if not was.is_closed() and old app.phase == :asking {
+    (app.phase == :paused)
+      == any ui.is_pressed(key) returned true { key is :escape | :char('n' | 'N') }
+  }
+
+  // A night opens only into play, and never goes back to having nothing to lose.
+  claim if not was.is_closed() {
+    if old app.phase == :unopened {
+      app.phase is :unopened | :playing
+    } else {
+      app.phase != :unopened
     }
   }
+
+  // No key ends a night that the player can see, except a y that answers the question.
+  spec is_at_stake = not was.is_closed() and old app.phase != :unopened
+  claim before ui.quit() {
+    if is_at_stake and not is_too_small returned true {
+      old app.phase == :asking and any ui.is_pressed(key) returned true { key is :char('y' | 'Y') }
+    } else {
+      any ui.is_pressed(key) returned true { key is :char('q' | 'Q') }
+    }
+  }
+
+  // That y does quit, and so does q where it doesn't ask.
+  claim (ui.quit called)
+    == if is_at_stake and not is_too_small returned true {
+      any ui.is_pressed(key) returned true { key is :char('y' | 'Y') }
+    } else {
+      any ui.is_pressed(key) returned true { key is :char('q' | 'Q') }
+    }
+
+  // Wherever a small letter would have been taken, its capital is. Neither needs Shift or Ctrl.
+  claim every ui.is_pressed(key) returned was_pressed {
+    if not was_pressed and key is :char(letter) and letter is 'a'..='z' {
+      any ui.is_pressed(other) returned _ { other == :char(letter.upper_ascii()) }
+    }
+  }
+
+  claim before ui.is_pressed(_, mods, _) { mods is :plain }
 
   // Only a key that drives or brakes calls off a cue or a stop. A second Space or a pause doesn't.
   claim if not was.is_closed() and not rules.orders_stand(was, app.game.night) {
@@ -67,10 +129,11 @@ pub fn show(edit app: App) {
   }
 
   ui.with_size((columns, rows) => {
-    // The night stands still while the player can't see all of it.
-    claim if columns < 80 or rows < 24 { app.game.night == old app.game.night }
+    // The night stands still while the player can't see all of it, and so does the question.
+    claim if columns < 80 or rows < 24 { identical(app, old app) }
+    claim (is_too_small returned true) == (columns < 80 or rows < 24)
 
-    if columns < stage.columns or rows < stage.rows { return show_too_small(columns, rows) }
+    if is_too_small(columns, rows) { return show_too_small(columns, rows) }
 
     handle_events(edit app)
     ui.canvas(
@@ -79,11 +142,19 @@ pub fn show(edit app: App) {
   })
 }
 
+spec fn carries_on(key: Key) -> Bool { key is :enter | :char(' ') | :char('p' | 'P') }
+
 spec fn works_motor(key: Key) -> Bool {
   key is :left | :right | :down | :char('a' | 'A') | :char('d' | 'D') | :char('s' | 'S')
 }
 
 spec fn works_gripper(key: Key) -> Bool { key is :up | :char('w' | 'W') | :char(' ') }
+
+fn is_too_small(columns: Size, rows: Size) -> Bool {
+  claim result == (columns < 80 or rows < 24)
+
+  columns < stage.columns or rows < stage.rows
+}
 
 // There's no room for the question here, so q doesn't ask it.
 fn show_too_small(columns: Size, rows: Size) {
