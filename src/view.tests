@@ -577,6 +577,28 @@ test "on every screen, a function key does nothing, though it's sent with a capi
   expect outcome(scene, "{escape}{key}") == outcome(scene, "")
 }
 
+// This goes by what's on the screen, which the claims say nothing about.
+test "whatever is pressed, only a y at the question that's showing ends a night" (
+  presses: List<(u8, Bool)>,
+) {
+  var player = Player.new(42)
+  for (choice, is_stray) in presses.first_items(60) {
+    likely = ["q", "Q", "y", "Y", "n", "N", "p", "P", " ", "\r", escape, "a", "D", "w"]
+    key = if is_stray { "{Char(choice % 128)}" } else { "{likely[choice % likely.size]}" }
+    if key == "\x03" { return }  // Ctrl-C ends it at any time.
+
+    (was_asked, before) = (player.is_asked(), copy player.app.game.night)
+    player.press(key)
+    expect player.session.has_quit() == (was_asked and key.lower_ascii() == "y")
+    if player.session.has_quit() { return }
+    if key.lower_ascii() == "q" { expect player.is_asked() }
+    if was_asked or player.is_asked() { expect player.app.game.night == before }
+
+    player.wait(100ms)
+    if player.is_asked() { expect player.app.game.night == before }
+  }
+}
+
 test "whatever is pressed, the screen shows each record in exactly one place" (
   presses: List<(u8, u8)>,
 ) {
