@@ -1,5 +1,8 @@
 # Notes
 
+## Open questions
+- What should happen if two copies of the game have the same week's file open? For now each plays its own week, and the last to save wins, so the file is always whole but can lose the other's days.
+
 ## Rules that must always hold
 1. No record is ever lost or doubled. Each is in exactly one slot, in the gripper or on the turntable.
 2. When a record plays, everyone who is waiting for it is served, once, and everyone else keeps their place in line.
@@ -11,10 +14,14 @@
 8. While I can see the night, no key but Ctrl-C ends it early unless I was asked and answered y.
 9. If I'm asked and I carry on, the night is exactly as I left it.
 10. A capital does just what its small letter does.
+11. Each night after Monday opens with every record exactly where the night before left it.
+12. Quitting between nights and coming back gives exactly the week that I'd have had by playing on.
+13. The week's takings are the sum of its finished days, each counted once.
+14. A week's file is always a whole save, and one that the game refuses is left untouched.
 
 ## Other rules
 - The night runs from 8:00 to midnight, at a minute a second. It stops on the stroke, even in the middle of a song. Those still waiting tip nothing, and cost nothing.
-- There are 18 records and 22 slots. Record A is playing when the night opens, and isn't a wrong song. The rest are shuffled.
+- There are 18 records and 22 slots. On a single night or a Monday, record A is on the turntable and the rest are shuffled. The song that a night opens with plays from its start, and isn't a wrong song.
 - The turntable is never empty: playing a record swaps it with the one that was there. The gripper can't swap with a full slot.
 - A request is served, and its tip is paid, when its song starts.
 - Being passed over counts requests, not songs, so one song that answers three later requests passes an earlier customer over three times. Requests that the same song answers aren't ahead of each other.
@@ -24,12 +31,23 @@
 - An arm that stops between two places creeps to the nearer.
 - A customer has one request at a time, and never asks for the record on the turntable. A regular whose hours are over still waits for a request that they've made.
 - Customers stop asking while the line is full. It holds two requests at opening, and six by closing.
-- A night's number, from 0 to 4,294,967,295, fixes the rack and the crowd's luck. Who asks for what also depends on how the night is played. Enter at closing goes on to the next number, and to 0 after the last.
+- A night's number, from 0 to 4,294,967,295, fixes the rack and the crowd's luck. Who asks for what also depends on how the night is played. Outside a week, Enter at closing goes on to the next number, and to 0 after the last.
 - Takings can be negative. The boss gives two stars from $8, three from $16, four from $23 and five from $28.
 - A record that several people are waiting for shows the earliest of their places in line.
-- From the key that opens the diner until closing time, in play or in a pause, q stops the night and asks "Quit, and lose this night?" The question leaves the rack and the arm in view, and names the keys that answer it. Before opening and on the closing tally, q quits at once.
+- From the key that opens the diner until closing time, in play or in a pause, q stops the night and asks "Quit, and lose this night?" The question leaves the rack and the arm in view, and names the keys that answer it. Before opening, on the closing tally and on the ledger, q quits at once, unless a save has failed.
 - At the question, y quits with status 0. Space, Enter or p carries on, and that Space doesn't work the gripper. n or Esc leaves the night paused, with the instructions showing. Every other key is ignored, even a second q. In every other way the question is a pause, and at any other time y and n do nothing.
 - Ctrl-C and signals end the program at once, even at the question.
 - Alt with a letter counts as Esc and then that letter, since a terminal sends the two alike. Function keys do nothing, though some are sent with a capital in them.
 - The night stands still while the terminal is too small. There q quits at once, and no other key answers the question, which is still up when the terminal is large enough again.
-- Nothing is saved.
+- The instructions explain cueing, and in a week the ♡.
+- Without `--week`, nothing is saved.
+
+## Other rules of a week
+- Monday of week N is exactly night N. Tuesday has the crowd's luck of night N + 1, and so on, and the next week is N + 7. All of these wrap to 0 after the last number.
+- On each night after Monday, exactly two regulars have a new favorite, which nobody loved the night before. The six sets of hours are dealt out again, never just as they were. Both follow from the week's number and the day alone. The trucker, the nurse and the sailor don't change.
+- From 11:00 pm and on the tally, a ♡ marks each filed record that has no ♥ and is a favorite tomorrow. That includes the favorite of a regular who has gone home. Sunday has none.
+- A replay starts from the rack that the day opened with. Until it closes, the earlier result stays saved, and still counts in the takings so far. A day can't be replayed once I've left its tally for the next day or quit.
+- The earlier best is the highest total of the file's finished weeks before this one, even if it's negative.
+- The file is saved when a week begins and at each closing time, before the tally shows, and at no other time. A new file is made before the terminal is taken over.
+- A file that can't be read or made, isn't a whole save or describes an impossible week is named on standard error, with status 1. A week is impossible if it has over seven days, a rack without each record exactly once, or takings or a best beyond what any play could reach. `--night` with a file that exists is refused with status 2, whatever the file holds.
+- After a save fails, every screen says "Not saved" until one works. Meanwhile q asks wherever the game can be seen, and the question names what would be lost. Before opening, on the tally and on the ledger, y quits, and n, Esc, Space, Enter and p all just go back to that screen.
