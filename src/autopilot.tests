@@ -2,7 +2,6 @@
 // the other is erratic.
 import random { Rng }
 import ./arm { Dock, Motor }
-import ./customers { Customer }
 import ./game { Game }
 import ./night { Night }
 import ./rack { Slot, slot_count }
@@ -13,8 +12,8 @@ pub type Filing = thoughtful | farthest
 
 pub type Press = drive(Motor) | gripper
 
-fn is_in_demand(record: Record, minute: Int) -> Bool {
-  Customer.all.any(customer => customer.favorite == record and customer.leaves > minute + 20)
+fn is_in_demand(record: Record, night: Night) -> Bool {
+  night.roster.fan_of(record, night.minute() + 20) is not none
 }
 
 fn slot_for(used: Record, next: Slot, night: Night, filing: Filing) -> Slot? {
@@ -22,7 +21,7 @@ fn slot_for(used: Record, next: Slot, night: Night, filing: Filing) -> Slot? {
   empty = List.filled_by(slot_count, slot => slot).filter(slot => slots[slot] is none)
   Slot.of(try match filing {
     :farthest => empty.last()
-    :thoughtful if is_in_demand(used, night.minute()) => empty.first()
+    :thoughtful if is_in_demand(used, night) => empty.first()
     :thoughtful => empty.min_by(slot => (slot - next).abs())
   })
 }

@@ -1,32 +1,79 @@
-// The people in the diner. Their hours are in minutes after the night begins.
+// The people in the diner, what the regulars love, and when everyone is in.
 import ./records { Record }
 
 pub const closing_minute = 240
 
-// The regulars are those who have a favorite.
-pub table Customer | called: Str | favorite: Record? | arrives: Int | leaves: Int {
-  mabel            | "Mabel"     | :cherry_cola      | 0            | 90
-  duke             | "Duke"      | :hubcap_hop       | 0            | 120
-  rosa             | "Rosa"      | :malt_shop        | 30           | 180
-  hank             | "Hank"      | :ketchup          | 90           | 210
-  peggy            | "Peggy"     | :jitterbug        | 120          | closing_minute
-  otis             | "Otis"      | :pompadour        | 150          | closing_minute
-  trucker          | "Trucker"   | none              | 0            | closing_minute
-  nurse            | "Nurse"     | none              | 0            | closing_minute
-  sailor           | "Sailor"    | none              | 60           | closing_minute
+// The regulars come first.
+pub table Customer | called: Str {
+  mabel            | "Mabel"
+  duke             | "Duke"
+  rosa             | "Rosa"
+  hank             | "Hank"
+  peggy            | "Peggy"
+  otis             | "Otis"
+  trucker          | "Trucker"
+  nurse            | "Nurse"
+  sailor           | "Sailor"
 }
 
-pub fn Customer.is_in(self, minute: Int) -> Bool { @arrives <= minute < @leaves }
+const regular_count = 6
+
+// These are in minutes after the night begins.
+pub data Hours { arrives: Int, leaves: Int }
+
+fn Hours.new(arrives: Int, leaves: Int) -> Hours { Hours { arrives, leaves } }
+
+// One night's favorites and hours. Each array has an item for each regular, in their order above.
+pub type Roster {
+  pub readonly favorites: [Record; regular_count],
+  pub readonly hours: [Hours; regular_count],
+}
+
+pub fn Roster.usual() -> Roster {
+  Roster {
+    favorites: [:cherry_cola, :hubcap_hop, :malt_shop, :ketchup, :jitterbug, :pompadour],
+    hours: [
+      Hours(0, 90),
+      Hours(0, 120),
+      Hours(30, 180),
+      Hours(90, 210),
+      Hours(120, closing_minute),
+      Hours(150, closing_minute),
+    ],
+  }
+}
+
+// The regulars are those who have a favorite.
+pub fn Roster.favorite_of(self, customer: Customer) -> Record? { @favorites.get(Int(customer)) }
+
+pub fn Roster.hours_of(self, customer: Customer) -> Hours {
+  match customer {
+    :mabel | :duke | :rosa | :hank | :peggy | :otis => @hours[Int(customer)]
+    :trucker | :nurse => Hours(0, closing_minute)
+    :sailor => Hours(60, closing_minute)
+  }
+}
+
+pub fn Roster.is_in(self, customer: Customer, minute: Int) -> Bool {
+  hours = @hours_of(customer)
+  hours.arrives <= minute < hours.leaves
+}
 
 // The regular who loves this record, if they're in or still to come.
-pub fn fan_of(record: Record, minute: Int) -> Customer? {
-  Customer.all.first_where(customer => customer.favorite == record and minute < customer.leaves)
+pub fn Roster.fan_of(self, record: Record, minute: Int) -> Customer? {
+  Customer.all.first_where(customer => {
+    @favorite_of(customer) == record and minute < @hours_of(customer).leaves
+  })
 }
 
-expect fan_of(:malt_shop, 0) == :rosa and fan_of(:malt_shop, 180) is none
-expect fan_of(:nickel, 0) is none
+test "a record has a fan until its regular leaves" {
+  roster = Roster.usual()
+  expect roster.fan_of(:malt_shop, 0) == :rosa and roster.fan_of(:malt_shop, 180) is none
+  expect roster.fan_of(:nickel, 0) is none
+}
 
 test "a regular is in from the minute of arriving to the one before leaving" {
-  expect not Customer.rosa.is_in(29) and Customer.rosa.is_in(30)
-  expect Customer.rosa.is_in(179) and not Customer.rosa.is_in(180)
+  roster = Roster.usual()
+  expect not roster.is_in(:rosa, 29) and roster.is_in(:rosa, 30)
+  expect roster.is_in(:rosa, 179) and not roster.is_in(:rosa, 180)
 }

@@ -1,7 +1,7 @@
 // Draws what surrounds the machine during the night: the tally so far, the song, a hint, the line
 // of requests and the regulars.
 import extra/tui { Frame }
-import ./customers { Customer }
+import ./customers { Customer, Roster }
 import ./jukebox { song_ticks }
 import ./night { Night }
 import ./records { Record }
@@ -95,7 +95,7 @@ fn hint_for_holding(held: Record, night: Night) -> (Text, Ink) {
     some(:play) if is_wanted => ("Space plays {held.letter} next.", :plain)
     some(:file(_)) => ("Space files {held.letter} in this slot.", :plain)
     _ if is_wanted => ("Take {held.letter} to the turntable.", :muted)
-    else => match customers.fan_of(held, night.minute()) {
+    else => match night.roster.fan_of(held, night.minute()) {
       some(fan) => ("File {held.letter} close by, since {fan.called} loves it.", :pink)
       none => ("File {held.letter} in an empty slot.", :muted)
     }
@@ -124,18 +124,19 @@ fn draw_regulars(edit frame: Frame, night: Night) {
   var row = regulars_board.top + 2
   frame.put(left + 6, row - 1, "Loves", Ink.muted.style())
   for customer in Customer.all {
-    favorite = customer.favorite else continue
-    (hours, ink) = whereabouts(customer, night.minute())
+    favorite = night.roster.favorite_of(customer) else continue
+    (hours, ink) = whereabouts(night.roster, customer, night.minute())
     frame.put(left, row, "{customer.called.pad_end(6)} ♥ {favorite.letter}  {hours}", ink.style())
     row += 1
   }
 }
 
-fn whereabouts(customer: Customer, minute: Int) -> (Text, Ink) {
-  if customer.is_in(minute) {
-    ("until {time_of_night(customer.leaves)}", :pink)
-  } else if minute < customer.arrives {
-    ("due at {time_of_night(customer.arrives)}", :muted)
+fn whereabouts(roster: Roster, customer: Customer, minute: Int) -> (Text, Ink) {
+  hours = roster.hours_of(customer)
+  if roster.is_in(customer, minute) {
+    ("until {time_of_night(hours.leaves)}", :pink)
+  } else if minute < hours.arrives {
+    ("due at {time_of_night(hours.arrives)}", :muted)
   } else {
     ("done asking", :dark)
   }

@@ -1,7 +1,7 @@
 // A night and the crowd that makes its requests. All of the game's chance is here, and it follows
 // from the night's number.
 import random { Rng }
-import ./customers { Customer, closing_minute }
+import ./customers { Customer, Roster, closing_minute }
 import ./night { Night, max_waiting }
 import ./rack { Rack }
 import ./records { Record }
@@ -38,7 +38,7 @@ pub fn Game.new(number: NightNumber) -> Game {
 
   var rng = random.new(number), stock = Rack.in_order()
   stock.shuffle(edit rng)
-  Game { number, night: Night.new(stock), rng }
+  Game { number, night: Night.new(stock, Roster.usual()), rng }
 }
 
 pub fn Game.tick(edit self) {
@@ -68,17 +68,19 @@ fn longest_line(minute: Int) -> Int {
 
 // Customers ask for one song at a time, and never for the one on the turntable.
 fn next_request(night: Night, edit rng: Rng) -> (Customer, Record)? {
-  waiting = night.requests.waiting
+  (roster, waiting) = (night.roster, night.requests.waiting)
   if waiting.size >= longest_line(night.minute()) { return none }
 
   idle = Customer.all.filter(customer => {
-    customer.is_in(night.minute()) and not waiting.any(request => request.customer == customer)
+    roster.is_in(customer, night.minute())
+      and not waiting.any(request => request.customer == customer)
   })
 
-  eagerness = idle.map(customer => if customer.favorite is none { 1.0 } else { regular_eagerness })
+  eagerness =
+    idle.map(customer => if roster.favorite_of(customer) is none { 1.0 } else { regular_eagerness })
   customer = idle[try rng.weighted(eagerness)]
 
-  record = try match customer.favorite {
+  record = try match roster.favorite_of(customer) {
     some(favorite) if rng.chance(chance_of_favorite) => some(favorite)
     none if rng.chance(chance_of_copying) => rng.choice(waiting)?.record
     else => rng.choice(Record.all)

@@ -13,6 +13,16 @@ test "a night follows from its number" {
   expect Game.new(7).night.jukebox.rack != Game.new(8).night.jukebox.rack
 }
 
+// Players know nights by their numbers, so a change to the code mustn't change one.
+test "night 42 is the night that it has always been" {
+  night = played(42, :thoughtful)
+  asked =
+    night.requests.served.map(request => "{request.customer.called[..1]}{request.record.letter}")
+  expect asked.join(" ")
+    == "MC DH TE DR TA NM RC MC DO RM NM TQ DH HK SI TI RM SM NO SO HK PJ SJ TD OP RM TM HK SK NR SR PJ OP SP"
+  expect night.takings() == 2771 and night.travel == 189_000
+}
+
 test "serving the line in order earns every tip in full, unless a song is shared" {
   served = played(u32(each(1..=5)), :thoughtful).requests.served
   expect served.size >= 25
@@ -36,9 +46,11 @@ test "thoughtful filing saves a quarter of the travel, and half of the silence" 
 
 test "regulars mostly ask for their favorites" {
   served = List.filled_by(10, number => played(u32(number), :thoughtful).requests.served)
-  regulars =
-    served.flat_map(night => night.filter(request => request.customer.favorite is not none))
-  expect 3 * regulars.count(request => request.customer.favorite == request.record)
+  roster = Roster.usual()
+  regulars = served.flat_map(
+    night => night.filter(request => roster.favorite_of(request.customer) is not none)
+  )
+  expect 3 * regulars.count(request => roster.favorite_of(request.customer) == request.record)
     > 2 * regulars.size
 }
 
@@ -73,7 +85,7 @@ test "whatever is pressed, each request is from someone who is in and isn't alre
       game.tick()
       waiting = game.night.requests.waiting
       if waiting.last() is some(newest) and newest.number == made {
-        expect newest.customer.is_in(minute) and waiting.size <= line_at_closing
+        expect game.night.roster.is_in(newest.customer, minute) and waiting.size <= line_at_closing
         expect waiting.count(request => request.customer == newest.customer) == 1
       }
     }

@@ -1,7 +1,6 @@
 // Draws the inside of the jukebox: the turntable, the rack, and the arm on its rail below them.
 import extra/tui { Frame }
 import ./arm { Dock, Position, left_bumper, slot_width }
-import ./customers
 import ./jukebox { Jukebox, reach_ticks }
 import ./night { Night }
 import ./rack { slot_count }
@@ -37,7 +36,7 @@ fn column_at(position: Position) -> Int {
 
 // At closing time every favorite has its heart again, to show where they ended up.
 fn is_loved(record: Record, night: Night) -> Bool {
-  customers.fan_of(record, if night.is_closed() { 0 } else { night.minute() }) is not none
+  night.roster.fan_of(record, if night.is_closed() { 0 } else { night.minute() }) is not none
 }
 
 fn record_ink(record: Record, night: Night) -> Ink {

@@ -1,6 +1,6 @@
 // One night's work: the jukebox, the people waiting for it, the clock and the tally.
 import ./arm { Motor, top_speed }
-import ./customers { Customer, closing_minute }
+import ./customers { Customer, Roster, closing_minute }
 import ./jukebox { Jukebox }
 import ./rack { Rack }
 import ./records { Record }
@@ -21,6 +21,7 @@ const fine_per_wrong_song = 50
 
 pub type Night {
   pub readonly jukebox: Jukebox,
+  pub readonly roster: Roster,
   pub readonly requests: Requests,
   pub readonly ticks: Size = 0,
   pub readonly silent_ticks: Size = 0,
@@ -45,13 +46,13 @@ pub type Night {
   claim every method except [drive] { rules.orders_stand(old self, self) }
   claim every method except [drive, use_gripper] { rules.waits_for_orders(old self, self) }
 
-pub fn Night.new(take rack: Rack) -> Night {
+pub fn Night.new(take rack: Rack, roster: Roster) -> Night {
   // A night begins with a clean tally, an empty line and a whole song.
   claim result.ticks == 0 and result.silent_ticks == 0 and result.wrong_songs == 0
   claim result.requests.waiting.is_empty() and result.requests.served.is_empty()
   claim result.jukebox.song_left == rack.turntable.seconds * ticks_per_second
 
-  Night { jukebox: Jukebox.new(rack), requests: Requests.new() }
+  Night { jukebox: Jukebox.new(rack), roster, requests: Requests.new() }
 }
 
 pub fn Night.minute(self) -> Int {
@@ -69,7 +70,8 @@ pub fn Night.is_closed(self) -> Bool {
 
 pub fn Night.ask(edit self, customer: Customer, record: Record) {
   proved require record != @jukebox.rack.turntable
-  proved require @is_closed() or customer.arrives <= @minute() < customer.leaves
+  proved require @is_closed()
+    or @roster.hours_of(customer).arrives <= @minute() < @roster.hours_of(customer).leaves
   proved require @is_closed() or @requests.waiting.size < max_waiting
   proved require every request in @requests.waiting { request.customer != customer }
   claim if (old self).is_closed() { self == old self }

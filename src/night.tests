@@ -2,7 +2,7 @@ import ./arm { Dock, slot_width }
 import ./wording
 
 // Slot 0 holds Blue Plate Boogie, which lasts 10 s, and the opening song lasts 12 s.
-fn quiet_night() -> Night { Night.new(Rack.in_order()) }
+fn quiet_night() -> Night { Night.new(Rack.in_order(), Roster.usual()) }
 
 fn Night.run_to_second(edit self, second: Int) {
   while @ticks < second * ticks_per_second { @tick() }

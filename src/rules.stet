@@ -9,6 +9,7 @@ import ./requests { as_made }
 
 pub spec fn are_kept(before: Night, after: Night) -> Bool {
   keeps_time(before, after)
+    and after.roster == before.roster
     and plays_songs_in_full(before, after)
     and serves_whoever_waited(before, after)
     and keeps_honest_tally(before, after)

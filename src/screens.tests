@@ -45,8 +45,7 @@ pub fn check_diner(screen: Str, night: Night) {
   expect words_at(screen, 1) == song_line(night)
   for place in 0..6 {
     expect words_at(screen, 16 + place, 1, 51) == request_line(night, place)
-    expect words_at(screen, 16 + place, 53, 79)
-      == regular_line(Customer.all[place], night.ticks / 40)
+    expect words_at(screen, 16 + place, 53, 79) == regular_line(night, place)
   }
 }
 
@@ -72,14 +71,11 @@ fn request_line(night: Night, place: Int) -> Text {
   "{asked}{passes} {dollars(tips_from([request]))}"
 }
 
-fn regular_line(regular: Customer, minute: Int) -> Text {
-  loves = "{regular.called} ♥ {regular.favorite?.letter else '?'}"
-  if minute < regular.arrives { return "{loves} due at {clock(regular.arrives)}" }
-  if minute < regular.leaves {
-    "{loves} until {clock(regular.leaves)}"
-  } else {
-    "{loves} done asking"
-  }
+fn regular_line(night: Night, place: Int) -> Text {
+  (hours, minute) = (night.roster.hours[place], night.ticks / 40)
+  loves = "{Customer.all[place].called} ♥ {night.roster.favorites[place].letter}"
+  if minute < hours.arrives { return "{loves} due at {clock(hours.arrives)}" }
+  if minute < hours.leaves { "{loves} until {clock(hours.leaves)}" } else { "{loves} done asking" }
 }
 
 // The turntable is in column 5, and a column is 100 units of the rail.
@@ -112,9 +108,8 @@ pub fn check_machine(screen: Str, night: Night) {
 }
 
 fn has_heart(record: Record, night: Night) -> Bool {
-  Customer.all.any(
-    fan => fan.favorite == record and (night.ticks < fan.leaves * 40 or night.is_closed())
-  )
+  fan = night.roster.favorites.find(record) else return false
+  night.ticks < night.roster.hours[fan].leaves * 40 or night.is_closed()
 }
 
 fn ink_at(frame: Frame, row: Int, column: Int) -> Ink? {
@@ -215,9 +210,9 @@ fn advice(night: Night, after: Jukebox) -> Text {
     }
   }
 
-  match Customer.all.first_where(fan => fan.favorite == held) {
+  match night.roster.favorites.find(held) {
     some(fan) if has_heart(held, night) =>
-      "File {held.letter} close by, since {fan.called} loves it."
+      "File {held.letter} close by, since {Customer.all[fan].called} loves it."
     else => "File {held.letter} in an empty slot."
   }
 }

@@ -1,6 +1,6 @@
 import ./arm { Dock }
 import ./autopilot { Erratic, Habits }
-import ./customers { closing_minute }
+import ./customers { Roster, closing_minute }
 import ./night { Night }
 import ./rack { Rack, Slot }
 import ./records { Record }
@@ -629,7 +629,7 @@ test "whatever is pressed, the screen says what's really so" (
 
 test "each place in a full line shows above its record, and a shared one has the earlier" {
   var player = Player.new()
-  player.app.game.night = Night.new(Rack.in_order())
+  player.app.game.night = Night.new(Rack.in_order(), Roster.usual())
   edit night = player.app.game.night
   while night.minute() < 60 { night.tick() }
   night.ask(:mabel, :gravy_train)
