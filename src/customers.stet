@@ -1,4 +1,5 @@
 // The people in the diner, what the regulars love, and when everyone is in.
+import random { Rng }
 import ./records { Record }
 
 pub const closing_minute = 240
@@ -43,6 +44,20 @@ pub fn Roster.usual() -> Roster {
   }
 }
 
+// Turns this into the next night's roster. Two regulars fall for records that nobody loved, and
+// the hours are dealt out again until they differ.
+pub fn Roster.change(edit self, edit rng: Rng) {
+  first = rng.below(regular_count)
+  second = (first + 1 + rng.below(regular_count - 1)) % regular_count
+  unloved = Record.all.filter(record => not @favorites.has(record))
+  [one, other] = rng.sample(unloved, 2) else panic("most records are nobody's favorite")
+  @favorites[first] = one
+  @favorites[second] = other
+
+  before = copy @hours
+  while @hours == before { rng.shuffle(edit @hours) }
+}
+
 // The regulars are those who have a favorite.
 pub fn Roster.favorite_of(self, customer: Customer) -> Record? { @favorites.get(Int(customer)) }
 
@@ -76,4 +91,16 @@ test "a regular is in from the minute of arriving to the one before leaving" {
   roster = Roster.usual()
   expect not roster.is_in(:rosa, 29) and roster.is_in(:rosa, 30)
   expect roster.is_in(:rosa, 179) and not roster.is_in(:rosa, 180)
+}
+
+test "each change gives two regulars new favorites, and deals the same hours anew" (seed: u64) {
+  var roster = Roster.usual(), rng = random.new(seed)
+  for _ in 0..6 {
+    before = copy roster
+    roster.change(edit rng)
+    expect [0, 1, 2, 3, 4, 5].count(at => roster.favorites[at] == before.favorites[at]) == 4
+    expect roster.favorites.count(record => not before.favorites.has(record)) == 2
+    expect Set.of(roster.favorites).size == 6
+    expect roster.hours != before.hours and before.hours.all(hours => roster.hours.has(hours))
+  }
 }
