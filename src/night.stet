@@ -19,6 +19,12 @@ pub const max_waiting = 6
 const fine_per_silent_second = 10
 const fine_per_wrong_song = 50
 
+// No night costs more than four minutes of silence would. None has room for more than 34 songs of
+// the shortest length, and each of those serves at most a full line, at a dollar a request.
+pub const least_takings = -2400
+pub const most_takings = 34 * max_waiting * 100
+pub type Takings = Int where least_takings <= it <= most_takings
+
 pub type Night {
   pub readonly jukebox: Jukebox,
   pub readonly roster: Roster,
@@ -167,7 +173,7 @@ pub fn Night.wrong_song_fine(self) -> Int {
 }
 
 // The tips less the fines, which can leave the player owing.
-pub fn Night.takings(self) -> Int {
+pub fn Night.takings(self) -> Takings {
   // Silence costs a cent for each four ticks or part of them, and a wrong song costs 50.
   claim result
     == @requests.served.sum(request => tip_for(request.passed_over))
