@@ -24,6 +24,15 @@ pub fn Rack.in_order() -> Rack {
   Rack { slots, gripper: none, turntable: :open_all_night }
 }
 
+// Returns none unless there's an item for each slot, and every record is in exactly one place.
+pub fn Rack.of(take slots: List<Record?>, gripper: Record?, turntable: Record) -> Rack? {
+  has_each_once = Record.all.all(record => {
+    slots.count(held => held == record) + Int(gripper == record) + Int(turntable == record) == 1
+  })
+
+  if slots.size == slot_count and has_each_once { Rack { slots, gripper, turntable } } else { none }
+}
+
 pub fn Rack.shuffle(edit self, edit rng: Rng) { rng.shuffle(edit @slots) }
 
 // Returns none if the record is in the gripper or on the turntable.

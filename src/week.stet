@@ -16,7 +16,7 @@ pub table Day | called: Str {
   sunday      | "Sunday"
 }
 
-const days_in_week = 7
+pub const days_in_week = 7
 
 pub fn Day.next(self) -> Day? { Day.all.get(Int(self) + 1) }
 

@@ -1,0 +1,93 @@
+import random
+import system { FakeDisk }
+import ./night { least_takings, most_takings }
+
+with Fs, Disk, FileInfo, FileControl = FakeDisk.new()
+
+// Each day's rack is shuffled, and may have any record in the gripper and on the turntable.
+fn week_with(takings: [Takings], seed: u64) -> Week {
+  var week = Week { number: u32.wrap(seed) }, rack = Rack.in_order(), rng = random.new(seed)
+  for taken in takings {
+    rack.shuffle(edit rng)
+    slot = rng.below(22)
+    if rack.gripper is none {
+      rack.grab(slot)
+    } else if rack.slots[slot] is none {
+      rack.file(slot)
+    } else {
+      rack.change_record()
+    }
+
+    week.shifts.push(Shift { takings: taken, rack })
+  }
+
+  week
+}
+
+test "a week is loaded as it was saved" (takings: List<Takings>, best: Total?, seed: u64) {
+  week = Week { ..week_with(takings.first_items(7), seed), earlier_best: best }
+  save("w", week)
+  expect load("w") == week and Fs.files["w"].size < 4096
+}
+
+test "a new file never replaces another" {
+  create("w", Week { number: 1 })
+  expect create("w", Week { number: 2 }) fails io.Error { reason: :exists, .. }
+  expect load("w") == Week { number: 1 }
+}
+
+const slots =
+  `["B","C","D","E","F","G","H","I","J","K","L","M","N","O","P","Q","R",null,null,null,null,null]`
+
+const day = `{"takings":-2280,"turntable":"A","gripper":null,"slots":` + slots + "}"
+
+fn save_of(days: Int) -> Text {
+  `{"week":42,"earlier_best":100,"days":[` + List.filled(days, day).join(",") + "]}"
+}
+
+test "a save names each record by its letter" {
+  shifts = [Shift { takings: -2280, rack: Rack.in_order() }]
+  expect decode(save_of(1)) == Week { number: 42, earlier_best: 100, shifts }
+}
+
+test "a save that's cut off anywhere is refused" {
+  whole = encode(week_with([100, -2280], 1))
+  for size in 0..whole.size { expect decode(whole[..size]) fails json.Error { .. } }
+}
+
+test "a rack has to hold each record exactly once, in 22 slots" {
+  (from, to) = each(
+    (`"B"`, `"C"`),
+    (`"R",null`, `"R","C"`),
+    (`"gripper":null`, `"gripper":"C"`),
+    (`"A"`, `"C"`),
+    (`"C"`, "null"),
+    (`"R",null`, `"R"`),
+    (`"R"`, `"R",null`),
+  )
+
+  expect decode(save_of(1).replace(from, to)) fails Impossible.bad_rack
+  expect decode(save_of(1).replace(`"R",null`, `"R","S"`)) fails Impossible.unknown_record
+}
+
+test "a week has at most seven days" {
+  expect decode(save_of(7)).shifts.size == 7
+  expect decode(save_of(8)) fails Impossible.too_many_days
+}
+
+test "a number that no week could have is refused, and so is a missing or an unknown field" {
+  (from, to) = each(
+    ("-2280", "{least_takings - 1}"),
+    ("-2280", "{most_takings + 1}"),
+    ("-2280", "0.5"),
+    ("100", "{7 * least_takings - 1}"),
+    ("100", "{7 * most_takings + 1}"),
+    ("42", "-1"),
+    ("42", "4294967296"),
+    (`"takings":-2280,`, ""),
+    (`"week":42,`, ""),
+    ("earlier_best", "best"),
+  )
+
+  expect decode(save_of(1).replace(from, to)) fails json.Error { .. }
+}
