@@ -1,7 +1,6 @@
 // Draws the tally at closing time, below the rack as it was left.
 import extra/tui { Frame }
 import ./arm { slot_width }
-import ./game { Game }
 import ./night { Night }
 import ./stage { Area, Ink }
 import ./wording { money, seconds }
@@ -26,14 +25,23 @@ expect rating_for(2300) == :swinging and rating_for(2299) == :steady
 expect rating_for(1600) == :steady and rating_for(1599) == :squeaky
 expect rating_for(800) == :squeaky and rating_for(799) == :scrap
 
-pub fn draw(edit frame: Frame, game: Game) {
-  stage.put_centered(edit frame, 1, " CLOSING TIME, NIGHT {game.number} ", Ink.gold.block())
-  draw_bill(edit frame, game.night)
-  draw_review(edit frame, game.night)
+pub fn stars_for(takings: Int) -> Str { rating_for(takings).stars }
+
+pub fn draw(edit frame: Frame, night: Night, name: Str) {
+  stage.put_centered(edit frame, 1, " CLOSING TIME, {name.upper_ascii()} ", Ink.gold.block())
+  draw_bill(edit frame, night)
+  draw_review(edit frame, night)
 }
 
 // Writes a label at the left of one row of an area, and its value at the right.
-fn put_entry(edit frame: Frame, area: Area, row: Int, label: Str, value: Str, ink: Ink = :plain) {
+pub fn put_entry(
+  edit frame: Frame,
+  area: Area,
+  row: Int,
+  label: Str,
+  value: Str,
+  ink: Ink = :plain,
+) {
   frame.put(area.left + 3, area.top + row, label, Ink.plain.style())
   frame.put(area.left + area.width - 3 - value.char_count(), area.top + row, value, ink.bold())
 }

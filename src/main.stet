@@ -1,20 +1,25 @@
-// jukebox [--night N]
+// jukebox [--night N] [--week FILE]
 //
 // Inside the Jukebox: a game about driving a record arm through a busy night at the diner.
 import cli
 import io
+import json
 import screen_io { ScreenIo }
 import terminal
 import extra/term_ui as ui
 import ./game { NightNumber }
+import ./progress { Progress }
 import ./view { App }
+import ./week { Week }
+import ./week_file
 
 // Drive a jukebox's record arm through a busy night.
 data Options {
   night: NightNumber?,  // play night number N, and not one that's picked at random
+  week: cli.File?,      // play seven nights that are saved in FILE, from night N if it's a new file
 }
 
-Options is cli.Cli { night as "--night N" }
+Options is cli.Cli { night as "--night N", week as "--week FILE" }
 
 // A night that's picked at random has a number that's short enough to remember.
 const random_nights = 10_000
@@ -38,9 +43,39 @@ fn run_on_screen(edit app: App) -> ui.Ending {
   ending
 }
 
+fn first_number(options: Options) -> NightNumber {
+  options.night else u32(Random.below(random_nights))
+}
+
+type WeekHasBegun {}
+
+// Takes up the week in the file, or begins one if there's no such file.
+fn open_week(file: Path, options: Options) -> Progress {
+  if io.exists(file) {
+    if options.night is not none { fail WeekHasBegun {} }
+    return Progress.new(file, week_file.load(file))
+  }
+
+  week = Week { number: first_number(options) }
+  week_file.create(file, week)
+  Progress.new(file, week)
+}
+
 fn main() -> u8 {
   options = cli.read<Options>("jukebox") catch e { return cli.report(e) }
-  var app = App.new(options.night else u32(Random.below(random_nights)))
+  var app = match options.week {
+    none => App.new(first_number(options))
+    some(file) => App.in_week(open_week(file.path(), options) catch e {
+      return match e {
+        WeekHasBegun(_) =>
+          io.report(2, "jukebox: {file} exists, and --night is only for a new week")
+        io.Error(reason) => io.report(1, "jukebox: can't use {file}: {reason.reason}")
+        json.Error(reason) => io.report(1, "jukebox: {file} isn't a good save: {reason}")
+        week_file.Impossible(reason) => io.report(1, "jukebox: {file} isn't a good save: {reason}")
+      }
+    })
+  }
+
   ending = run_on_screen(edit app) catch e {
     return io.report(1, "jukebox: can't use the terminal: {e}")
   }

@@ -1,9 +1,12 @@
 // These tests run the real main on a fake terminal. Time is simulated, so waiting takes no time.
 import sockets { FakeSignals }
-import system { FakeEnv, FakeLog, FakeStdin, FakeStdout }
+import system { FakeDisk, FakeEnv, FakeLog, FakeStdin, FakeStdout }
 import unix { FakeTerminal }
+import ./rack { Rack }
+import ./week { Shift }
 
 with Env = FakeEnv.new(),
+  Fs, Disk, FileInfo, FileControl = FakeDisk.new(),
   Log = FakeLog.new(),
   Signals = FakeSignals.new(),
   Stdin = FakeStdin { input: [], stays_open: true },
@@ -91,4 +94,68 @@ test "a night that's left to itself ends in a tally of silence" {
 test "a night's number has to be in range" {
   Env.arguments = ["--night", each("-1", "4294967296", "friday")]
   expect main() == 2 and Terminal.mode is :normal
+}
+
+test "a new week is saved before it's opened, under its number or a random one" {
+  run_as_written()
+  is_numbered = each(true, false)
+  Env.arguments = if is_numbered { ["--week", "w", "--night", "42"] } else { ["--week", "w"] }
+  Stdin.after(1s, "q")
+  expect main() == 0
+
+  week = week_file.load("w")
+  expect week == Week { number: if is_numbered { 42 } else { week.number } }
+  expect Stdout.out.contains("Monday of week {week.number}")
+}
+
+fn save_monday() -> Text {
+  week_file.save("w", Week { number: 42, shifts: [Shift { takings: 700, rack: Rack.in_order() }] })
+  io.read_text("w")
+}
+
+test "a saved week is taken up at its first unfinished day" {
+  run_as_written()
+  saved = save_monday()
+  Env.arguments = ["--week", "w"]
+  Stdin.after(1s, " ")
+  Stdin.after(2s, "qy")
+  expect main() == 0 and io.read_text("w") == saved
+  expect Stdout.out.contains("Tuesday of week 42") and Stdout.out.contains("Week so far $7.00")
+}
+
+test "a file that isn't a whole, possible week is named and left alone" {
+  run_as_written()
+  good = save_monday()
+  bad = each(
+    "",
+    "hello",
+    "{good[..good.size / 2]}",
+    good.replace(`"B"`, `"C"`),
+    " ".repeat(2_000_000),
+  )
+  Fs.files["diary"] = copy bad.bytes
+  changes = Fs.changes_tried
+  Env.arguments = ["--week", "diary"]
+  expect main() == 1 and Log.lines.any(line => line.contains("diary"))
+  expect Fs.changes_tried == changes and Stdout.out.is_empty()
+}
+
+test "a file that can't be read or made is named" {
+  run_as_written()
+  name = each("nowhere/w", "w/w", "w", "folder")
+  _ = save_monday()
+  io.make_folders("folder")
+  Fs.denied = if name == "w" { ["w"] } else { [] }
+  before = copy Fs.files
+  Env.arguments = ["--week", name]
+  expect main() == 1 and Log.lines.any(line => line.contains(name) and line.contains("can't use"))
+  expect Fs.files == before and not Fs.is_folder("nowhere") and Stdout.out.is_empty()
+}
+
+test "--night is refused with a file that exists" {
+  run_as_written()
+  Fs.files["w"] = copy each(save_monday(), "hello").bytes
+  changes = Fs.changes_tried
+  Env.arguments = ["--week", "w", "--night", each("7", "42")]
+  expect main() == 2 and Fs.changes_tried == changes
 }

@@ -7,10 +7,13 @@ import ./game { Game, NightNumber }
 import ./help_view
 import ./machine_view
 import ./night { Night }
+import ./progress { Progress }
 import ./question_view
 import ./rules
 import ./stage { Ink }
 import ./ticks { tick_length }
+import ./week { Day }
+import ./week_view
 
 // Where the player is in a night. Once the night has closed, its tally shows whatever the phase.
 type Phase =
@@ -19,12 +22,43 @@ type Phase =
   | paused
   | asking  // paused, with the question of whether to quit on the screen
 
-pub type App { game: Game, phase: Phase = :unopened }
+pub type App {
+  game: Game,
+  phase: Phase = :unopened,
+  // This is none unless the night is part of a week.
+  progress: Progress? = none,
+}
 
 pub fn App.new(number: NightNumber) -> App {
   claim result.phase == :unopened and rules.is_fresh(result.game.night)
 
   App { game: Game.new(number) }
+}
+
+pub fn App.in_week(take progress: Progress) -> App {
+  claim result.phase == :unopened and rules.is_fresh(result.game.night)
+
+  game = progress.game()
+  App { game, progress }
+}
+
+fn App.today(self) -> Day? { try @progress?.today }
+
+fn App.is_on_ledger(self) -> Bool { @progress is some(progress) and progress.today is none }
+
+// Leaves a tally or the ledger for what follows it.
+fn App.move_on(edit self) {
+  var progress = @progress else {
+    self = App.new(@game.number +% 1)
+    return
+  }
+
+  progress.move_on()
+  self = App.in_week(progress)
+}
+
+fn App.replay(edit self) {
+  self = if @progress is some(progress) { App.in_week(progress) } else { App.new(@game.number) }
 }
 
 // This runs again after every key or timer, so the state changes only inside a handler.
@@ -165,12 +199,18 @@ fn show_too_small(columns: Size, rows: Size) {
 }
 
 fn handle_events(edit app: App) {
+  if app.is_on_ledger() {
+    if is_pressed(:char('q')) { ui.quit() }
+    if is_pressed(:enter) { app.move_on() }
+    return
+  }
+
   if app.game.night.is_closed() {
     if is_pressed(:char('q')) { ui.quit() }
 
     // Neither of these keys is used in play, so a late press can't dismiss the tally.
-    if is_pressed(:enter) { app = App.new(app.game.number +% 1) }
-    if is_pressed(:char('r')) { app = App.new(app.game.number) }
+    if is_pressed(:enter) { app.move_on() } else if is_pressed(:char('r')) { app.replay() }
+
     return
   }
 
@@ -186,6 +226,11 @@ fn handle_events(edit app: App) {
         app.phase = :paused
       } else {
         play(edit app.game)
+
+        // The save comes before the tally is drawn, so a day that was seen to close is kept.
+        if app.game.night.is_closed() and edit app.progress is some(progress) {
+          progress.close_today(app.game.night)
+        }
       }
     }
     :paused => {
@@ -230,17 +275,28 @@ fn is_pressed(key: Key) -> Bool {
 fn is_any_pressed(keys: [Key]) -> Bool { keys.any(key => is_pressed(key)) }
 
 fn draw(edit frame: Frame, app: App) {
+  if app.progress is some(progress) {
+    week_view.draw_status(edit frame, progress)
+    if app.is_on_ledger() {
+      week_view.draw_ledger(edit frame, progress.week)
+      return put_keys(edit frame, "Enter begin a fresh week   q quit")
+    }
+  }
+
   night = app.game.night
+  name = if app.today() is some(day) { "{day.called}" } else { "Night {app.game.number}" }
   machine_view.draw(edit frame, night)
   if night.is_closed() {
-    closing_view.draw(edit frame, app.game)
-    put_keys(edit frame, "Enter next night   r replay this night   q quit")
+    closing_view.draw(edit frame, night, name)
+    next = if app.today() == :sunday { "the ledger" } else { "next night" }
+    put_keys(edit frame, "Enter {next}   r replay this night   q quit")
     return
   }
 
   match app.phase {
     :unopened => {
-      help_view.draw(edit frame, "Night {app.game.number}")
+      is_replay = app.progress is some(progress) and progress.has_closed_today()
+      help_view.draw(edit frame, if is_replay { "{name}, again" } else { name })
       put_keys(edit frame, "Space open the diner   q quit")
     }
     :playing => {

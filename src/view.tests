@@ -1,11 +1,16 @@
+import system { FakeDisk }
 import ./arm { Dock }
 import ./autopilot { Erratic, Habits }
 import ./customers { Roster, closing_minute }
-import ./night { Night }
+import ./night { Night, Takings }
 import ./rack { Rack, Slot }
 import ./records { Record }
 import ./screens
+import ./week { Shift, Week }
+import ./week_file
 import ./wording { money, seconds }
+
+with Fs, Disk, FileInfo, FileControl = FakeDisk.new()
 
 const left = "\x1b[D"
 const right = "\x1b[C"
@@ -119,10 +124,14 @@ test "playing the second request first pays its tip, and lowers the first one's"
 // Has Mabel's request waiting at the turntable, a few seconds before the opening song ends.
 fn Player.with_cue(number: NightNumber = 1) -> Player {
   var player = Player.new(number)
-  player.press_at(player.slot_of(:cherry_cola), " ")
-  player.press_at(:turntable, " ")
-  expect player.screen().contains("C is cued, and plays when this song ends.")
+  player.cue_for_mabel()
   player
+}
+
+fn Player.cue_for_mabel(edit self) {
+  @press_at(@slot_of(:cherry_cola), " ")
+  @press_at(:turntable, " ")
+  expect @screen().contains("C is cued, and plays when this song ends.")
 }
 
 fn Player.wait_for_song_to_end(edit self) { @wait(tick_length * @app.game.night.jukebox.song_left) }
@@ -682,4 +691,214 @@ test "the marker isn't lit while the arm is jammed" {
 
   player.wait(1500ms)
   expect player.screen().contains("▲")
+}
+
+// Starts the game afresh, with the week that the file holds.
+fn Player.coming_back() -> Player {
+  app = App.in_week(Progress.new("w", week_file.load("w")))
+  var player = Player { app, session: ui.Session.new((80, 24)) }
+  _ = player.screen()
+  player
+}
+
+fn Player.in_new_week(number: NightNumber = 42) -> Player {
+  week_file.create("w", Week { number })
+  Player.coming_back()
+}
+
+// Only the last tick goes through the view, since drawing the others would be slow.
+fn Player.wait_for_closing(edit self) {
+  while @app.game.night.ticks < 4 * 60 * 40 - 1 { @app.game.tick() }
+  @wait(tick_length)
+  expect @screen().contains("CLOSING TIME")
+}
+
+fn Player.idle(edit self) {
+  @press(" ")
+  @wait_for_closing()
+}
+
+// Is on the tally of week 42's Monday, having played one record.
+fn Player.after_monday() -> Player {
+  var player = Player.in_new_week()
+  player.press(" ")
+  player.cue_for_mabel()
+  player.wait_for_closing()
+  player
+}
+
+// The turntable, the slots and the gripper, as the screen shows them.
+fn Player.rack(edit self) -> Text {
+  screen = @screen()
+  row = screen.lines()[5].char_list()
+  slots = List.filled_by(22, slot => "{row[11 + 3 * slot]}".replace(" ", "."))
+  gripper = (screen.cut_text("╘").1 else "").char_list()[0]
+  "{row[5]} {slots.join("")} {gripper}"
+}
+
+const rack_42 = "A .BPKFRHGDQEJ.LNM...OIC ═"
+const rack_after_monday = "C .BPKFRHGDQEJ.LNM...OI. A"
+
+fn Player.is_waiting_for(edit self, day: Str, so_far: Str) -> Bool {
+  screen = @screen()
+  has_row(screen, [day, "Week so far {so_far}"]) and screen.contains("Space open the diner")
+}
+
+test "the same keys make Monday the same night as its number does" {
+  var monday = Player.in_new_week(), single = Player.before_opening(42)
+  expect monday.is_waiting_for("Monday of week 42", "$0.00") and monday.rack() == rack_42
+  for keys in [" ", "d", " ", "a", " ", "p", "p", "d", "s"] {
+    monday.press(keys)
+    single.press(keys)
+    monday.wait(2s)
+    single.wait(2s)
+  }
+
+  expect monday.screen().contains("Monday") and not single.screen().contains("Monday")
+  monday.wait_for_closing()
+  single.wait_for_closing()
+  expect monday.app.game.night == single.app.game.night
+}
+
+test "Tuesday opens with Monday's rack, and adds to its takings" {
+  var player = Player.after_monday()
+  tally = player.screen()
+  expect tally.contains("CLOSING TIME, MONDAY") and tally.contains("Week so far -$21.00")
+  expect has_row(tally, ["Tips", "$1.00"]) and has_row(tally, ["Silence", "220.0s"])
+  expect has_row(tally, ["Takings", "-$21.00"])
+
+  player.press("\r")
+  player.wait(1s)
+  expect player.is_waiting_for("Tuesday", "-$21.00") and player.rack() == rack_after_monday
+
+  player.press(" ")
+  expect has_row(player.screen(), ["♪ Cherry Cola Kiss", " 8.0s"])
+  expect player.screen().contains("Tuesday")
+
+  player.wait_for_closing()
+  expect has_row(player.screen(), ["Wrong songs  0"]) and player.rack() == rack_after_monday
+  expect has_row(player.screen(), ["Takings", "-$23.20"])
+  expect has_row(player.screen(), ["Tuesday", "Week so far -$44.20"])
+}
+
+test "a jam, a moving arm, a cue or a waiting Space at midnight isn't carried over" {
+  (first, then) = each(("a", ""), ("d", ""), (" ", ""), ("d", " "))
+  var player = Player.in_new_week()
+  player.press(" ")
+  player.cue_for_mabel()
+  while player.app.game.night.minute() < 239 { player.app.game.tick() }
+  player.press(first)
+  player.wait(900ms)
+  player.press(then)
+  player.wait_for_closing()
+  midnight = player.rack()
+
+  player.press("\r ")
+  player.wait(15s)
+  expect player.rack() == midnight and player.app.game.night.travel == 0
+  expect player.app.game.night.jukebox.arm.parked_at() == :turntable
+}
+
+test "coming back from the tally gives the same Tuesday, and leaving it loses only that night" {
+  var player = Player.after_monday(), back = Player.coming_back()
+  player.press("\r")
+  expect back.screen() == player.screen()
+
+  player.press(" ")
+  back.press(" ")
+  player.wait(10s)
+  back.wait(10s)
+  expect back.app.game.night == player.app.game.night
+  expect back.app.game.night.requests.waiting.size == 2
+
+  back.press_at(:slot(0), " ")
+  expect back.rack() == "C ABPKFRHGDQEJ.LNM...OI. ═"
+  back.press("qy")
+  expect back.session.has_quit()
+
+  back = Player.coming_back()
+  expect back.is_waiting_for("Tuesday", "-$21.00") and back.rack() == rack_after_monday
+}
+
+test "a replay replaces the day when it closes, and not before" {
+  var player = Player.after_monday(), tuesday = Player.coming_back()
+  player.press("r")
+  expect player.is_waiting_for("Monday", "-$21.00") and player.rack() == rack_42
+  expect player.screen().contains("Monday, again")
+
+  player.press(" ")
+  player.wait(1s)
+  var back = Player.coming_back()
+  expect back.screen() == tuesday.screen() and back.rack() == rack_after_monday
+
+  player.wait_for_closing()
+  expect has_row(player.screen(), ["Takings", "-$22.80"])
+  expect player.screen().contains("Week so far -$22.80")
+
+  player.press("\r")
+  back = Player.coming_back()
+  expect player.is_waiting_for("Tuesday", "-$22.80") and player.rack() == rack_42
+  expect player.app.game.night.roster == tuesday.app.game.night.roster
+  expect back.screen() == player.screen()
+}
+
+fn Player.idle_to_ledger(edit self) {
+  for day in Day.all {
+    expect @screen().contains("{day.called} of week")
+    @idle()
+    @press("\r")
+  }
+}
+
+test "Sunday is followed by the ledger, and that by a fresh week" {
+  var player = Player.in_new_week()
+  player.idle_to_ledger()
+  ledger = player.screen()
+  for day in Day.all { expect has_row(ledger, [day.called, "★☆☆☆☆", "-$22.80"]) }
+  expect has_row(ledger, ["Total", "-$159.60"]) and not ledger.contains("best")
+
+  player.press("r pyn{escape}")
+  player.wait(1s)
+  expect player.screen() == ledger
+  player.press("q")
+  expect player.session.has_quit()
+
+  player = Player.coming_back()
+  expect player.screen() == ledger
+  player.press("\r")
+  var back = Player.coming_back()
+  expect player.is_waiting_for("Monday of week 49", "$0.00") and back.screen() == player.screen()
+  expect player.app.game.night == Game.new(49).night
+
+  player.idle_to_ledger()
+  expect has_row(player.screen(), ["Earlier best", "-$159.60"])
+}
+
+test "the ledger gives each day its own takings and stars" {
+  takings: List<Takings> = [-2380, 799, 800, 1600, 2300, 2800, 12_345]
+  shifts = takings.map(taken => Shift { takings: taken, rack: Rack.in_order() })
+  week_file.create("w", Week { number: 4_294_967_295, earlier_best: 14_000, shifts })
+  var player = Player.coming_back()
+  screen = player.screen()
+  expect screen.contains("THE END OF WEEK 4294967295")
+  for row in [
+    "Monday           ★☆☆☆☆         -$23.80",
+    "Tuesday          ★☆☆☆☆           $7.99",
+    "Wednesday        ★★☆☆☆           $8.00",
+    "Thursday         ★★★☆☆          $16.00",
+    "Friday           ★★★★☆          $23.00",
+    "Saturday         ★★★★★          $28.00",
+    "Sunday           ★★★★★         $123.45",
+    "Total                          $182.64",
+    "Earlier best                   $140.00",
+  ] {
+    expect screen.contains(row)
+  }
+}
+
+test "outside a week, nothing is saved" {
+  var player = Player.before_opening(42)
+  player.idle()
+  player.press(each("r", "\r"))
+  expect Fs.changes_tried == 0
 }
