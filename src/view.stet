@@ -27,6 +27,8 @@ pub type App {
   phase: Phase = :unopened,
   // This is none unless the night is part of a week.
   progress: Progress? = none,
+  // q has asked about a failed save, before opening, on the tally or on the ledger.
+  is_warning: Bool = false,
 }
 
 pub fn App.new(number: NightNumber) -> App {
@@ -45,6 +47,14 @@ pub fn App.in_week(take progress: Progress) -> App {
 fn App.today(self) -> Day? { try @progress?.today }
 
 fn App.is_on_ledger(self) -> Bool { @progress is some(progress) and progress.today is none }
+
+fn App.unsaved_text(self) -> Text? { week_view.unsaved_text(try @progress) }
+
+// There's no night to lose, so this asks only if a save has failed.
+fn App.quit_between_nights(edit self) {
+  is_behind = @progress is some(progress) and not progress.unsaved.is_empty()
+  if is_behind { @is_warning = true } else { ui.quit() }
+}
 
 // Leaves a tally or the ledger for what follows it.
 fn App.move_on(edit self) {
@@ -167,7 +177,7 @@ pub fn show(edit app: App) {
     claim if columns < 80 or rows < 24 { identical(app, old app) }
     claim (is_too_small returned true) == (columns < 80 or rows < 24)
 
-    if is_too_small(columns, rows) { return show_too_small(columns, rows) }
+    if is_too_small(columns, rows) { return show_too_small(columns, rows, app) }
 
     handle_events(edit app)
     ui.canvas(
@@ -191,33 +201,45 @@ fn is_too_small(columns: Size, rows: Size) -> Bool {
 }
 
 // There's no room for the question here, so q doesn't ask it.
-fn show_too_small(columns: Size, rows: Size) {
+fn show_too_small(columns: Size, rows: Size, app: App) {
   if is_pressed(:char('q')) { ui.quit() }
+  if app.unsaved_text() is some(loss) { ui.text("Not saved: {loss}.") }
   ui.text(
     "The jukebox needs a terminal of {stage.columns} by {stage.rows}, and this is {columns} by {rows}. Enlarge it, or press q to quit."
   )
 }
 
 fn handle_events(edit app: App) {
-  if app.is_on_ledger() {
-    if is_pressed(:char('q')) { ui.quit() }
-    if is_pressed(:enter) { app.move_on() }
+  if app.is_warning {
+    if is_pressed(:char('y')) {
+      ui.quit()
+    } else if is_any_pressed([:char('n'), :escape]) or is_told_to_play() {
+      app.is_warning = false
+    }
+
     return
   }
 
-  if app.game.night.is_closed() {
-    if is_pressed(:char('q')) { ui.quit() }
-
-    // Neither of these keys is used in play, so a late press can't dismiss the tally.
-    if is_pressed(:enter) { app.move_on() } else if is_pressed(:char('r')) { app.replay() }
+  // Neither Enter nor r is used in play, so a late press can't dismiss the tally.
+  if app.is_on_ledger() or app.game.night.is_closed() {
+    if is_pressed(:char('q')) {
+      app.quit_between_nights()
+    } else if is_pressed(:enter) {
+      app.move_on()
+    } else if not app.is_on_ledger() and is_pressed(:char('r')) {
+      app.replay()
+    }
 
     return
   }
 
   match app.phase {
     :unopened => {
-      if is_pressed(:char('q')) { ui.quit() }
-      if is_told_to_play() { app.phase = :playing }
+      if is_pressed(:char('q')) {
+        app.quit_between_nights()
+      } else if is_told_to_play() {
+        app.phase = :playing
+      }
     }
     :playing => {
       if is_pressed(:char('q')) {
@@ -275,17 +297,21 @@ fn is_pressed(key: Key) -> Bool {
 fn is_any_pressed(keys: [Key]) -> Bool { keys.any(key => is_pressed(key)) }
 
 fn draw(edit frame: Frame, app: App) {
+  night = app.game.night
+  if not app.is_on_ledger() { machine_view.draw(edit frame, night) }
   if app.progress is some(progress) {
     week_view.draw_status(edit frame, progress)
+    if app.is_warning and app.unsaved_text() is some(loss) {
+      return question_view.draw_between_nights(edit frame, loss)
+    }
+
     if app.is_on_ledger() {
       week_view.draw_ledger(edit frame, progress.week)
       return put_keys(edit frame, "Enter begin a fresh week   q quit")
     }
   }
 
-  night = app.game.night
   name = if app.today() is some(day) { "{day.called}" } else { "Night {app.game.number}" }
-  machine_view.draw(edit frame, night)
   if night.is_closed() {
     closing_view.draw(edit frame, night, name)
     next = if app.today() == :sunday { "the ledger" } else { "next night" }
@@ -310,7 +336,7 @@ fn draw(edit frame: Frame, app: App) {
       help_view.draw(edit frame, "Paused")
       put_keys(edit frame, "Space carry on   q quit")
     }
-    :asking => question_view.draw(edit frame)
+    :asking => question_view.draw_in_night(edit frame, app.unsaved_text())
   }
 }
 

@@ -1,3 +1,4 @@
+import io
 import system { FakeDisk }
 import ./arm { Dock }
 import ./autopilot { Erratic, Habits }
@@ -694,8 +695,8 @@ test "the marker isn't lit while the arm is jammed" {
 }
 
 // Starts the game afresh, with the week that the file holds.
-fn Player.coming_back() -> Player {
-  app = App.in_week(Progress.new("w", week_file.load("w")))
+fn Player.coming_back(file: Path = "w") -> Player {
+  app = App.in_week(Progress.new(file, week_file.load(file)))
   var player = Player { app, session: ui.Session.new((80, 24)) }
   _ = player.screen()
   player
@@ -901,4 +902,122 @@ test "outside a week, nothing is saved" {
   player.idle()
   player.press(each("r", "\r"))
   expect Fs.changes_tried == 0
+}
+
+const warning = "Quit, and lose what isn't saved?"
+
+fn Player.is_warned_of(edit self, loss: Str) -> Bool {
+  screen = @screen()
+  screen.contains(warning) and screen.contains("  {loss}  ") and not @session.has_quit()
+}
+
+test "a save fails while the folder is away, and the next one catches up" {
+  io.make_folders("diner")
+  week_file.create("diner/w", Week { number: 42 })
+  var player = Player.coming_back("diner/w")
+  io.rename("diner", "elsewhere")
+  player.idle()
+  tally = player.screen()
+  expect tally.contains("Not saved") and not io.exists("diner")
+
+  player.press("q")
+  expect player.is_warned_of("Monday")
+  player.press("n")
+  expect player.screen() == tally
+
+  io.rename("elsewhere", "diner")
+  player.press("\r")
+  player.idle()
+  expect not player.screen().contains("Not saved")
+  player.press("q")
+  expect player.session.has_quit()
+
+  player = Player.coming_back("diner/w")
+  expect player.is_waiting_for("Wednesday", "-$45.60")
+}
+
+// Has saved these many days, and then the disk fills.
+fn Player.with_full_disk(days: Size, number: NightNumber = 42) -> Player {
+  shifts = List.filled(days, Shift { takings: 100, rack: Rack.in_order() })
+  week_file.create("w", Week { number, shifts })
+  Fs.free_bytes = 0
+  Player.coming_back()
+}
+
+test "between nights, q asks what a failed save would lose, and only y quits" {
+  (keys, loss) = each(
+    ("", "Sunday"),
+    ("r", "Sunday"),
+    ("\r", "Sunday"),
+    ("\r\r", "Sunday in week 42 and the start of week 49"),
+  )
+
+  var player = Player.with_full_disk(6)
+  player.idle()
+  player.press(keys)
+  before = player.screen()
+  expect before.contains("Not saved")
+
+  for answer in ["n", "N", escape, " ", "\r", "p"] {
+    player.press("qQrads{left}")
+    player.wait(100ms)
+    expect player.is_warned_of(loss) and has_row(player.screen(), [" y ", "Quit"])
+
+    player.press("{answer}y")
+    player.wait(100ms)
+    expect player.screen() == before and not player.session.has_quit()
+  }
+
+  player.press(each("qy", "QY"))
+  expect player.session.has_quit()
+}
+
+test "in the night, the warning stays up, and the question adds what isn't saved" {
+  var player = Player.with_full_disk(0)
+  for loss in ["Monday", "Monday and Tuesday", "Monday to Wednesday"] {
+    player.idle()
+    player.press("\r ")
+    expect player.screen().contains("Not saved") and player.screen().contains("Requests")
+    player.press("q")
+    expect player.is_asked() and player.screen().contains("  {loss}  ")
+    screens.check_machine(player.screen(), player.app.game.night)
+
+    player.press("n")
+    expect player.screen().contains("Not saved") and player.screen().contains("Paused")
+  }
+
+  player.press("qy")
+  expect player.session.has_quit()
+}
+
+test "the longest loss fits in the question" {
+  var player = Player.with_full_disk(2, number: 4_294_967_288)
+  Fs.free_bytes = 1_000_000
+  player.idle()
+  Fs.free_bytes = 0
+  player.press("r")
+  for _ in 0..5 {
+    player.idle()
+    player.press("\r")
+  }
+
+  player.press("\rq")
+  expect player.is_warned_of(
+    "Wednesday's replay in week 4294967288 to the start of week 4294967295"
+  )
+}
+
+test "in a terminal that's too small, the warning waits, and q quits though a save has failed" {
+  var player = Player.with_full_disk(0)
+  player.idle()
+  player.press("q")
+  player.session.resize((79, 24))
+  player.press(each("y", "n", "\r"))
+  expect player.screen().contains("Not saved: Monday.")
+  player.session.resize((80, 24))
+  expect player.is_warned_of("Monday")
+
+  player.session.resize((79, 24))
+  player.press("q")
+  expect player.session.has_quit()
 }
