@@ -22,9 +22,13 @@ const shelf = Area { left: 9, top: top_row, width: slot_count * columns_per_slot
 // How many ticks each frame of an animation lasts.
 const beat = 10
 
-pub fn draw(edit frame: Frame, night: Night) {
+// Tomorrow's favorites are marked from 11:00 pm.
+const preview_minute = 180
+
+// `tomorrow` has the next night's favorites, if this one is part of a week and isn't its last.
+pub fn draw(edit frame: Frame, night: Night, tomorrow: [Record]) {
   draw_turntable(edit frame, night)
-  draw_rack(edit frame, night)
+  draw_rack(edit frame, night, tomorrow)
   draw_rail(edit frame, night.jukebox)
   if not night.is_closed() { draw_marker(edit frame, night) }
   draw_arm(edit frame, night)
@@ -37,6 +41,11 @@ fn column_at(position: Position) -> Int {
 // At closing time every favorite has its heart again, to show where they ended up.
 fn is_loved(record: Record, night: Night) -> Bool {
   night.roster.fan_of(record, if night.is_closed() { 0 } else { night.minute() }) is not none
+}
+
+fn heart_for(record: Record, night: Night, tomorrow: [Record]) -> Char {
+  if is_loved(record, night) { return '♥' }
+  if night.minute() >= preview_minute and tomorrow.has(record) { '♡' } else { ' ' }
 }
 
 fn record_ink(record: Record, night: Night) -> Ink {
@@ -66,22 +75,27 @@ fn draw_turntable(edit frame: Frame, night: Night) {
   frame.put(center - 2, top_row + 3, "▀▀█▀▀", Ink.muted.style())
 }
 
-fn draw_rack(edit frame: Frame, night: Night) {
+fn draw_rack(edit frame: Frame, night: Night, tomorrow: [Record]) {
   shelf.outline(edit frame, if night.jukebox.is_silent() { :dark } else { :muted })
   for slot in 0..slot_count {
     column = column_at(Dock.slot(slot).position())
     match night.jukebox.rack.slots[slot] {
-      some(record) => draw_filed_record(edit frame, column, record, night)
+      some(record) => draw_filed_record(edit frame, column, record, night, tomorrow)
       none => frame.put(column, top_row + 3, "·", Ink.muted.style())
     }
   }
 }
 
 // A record that someone is waiting for has its place in line above it.
-fn draw_filed_record(edit frame: Frame, column: Int, record: Record, night: Night) {
+fn draw_filed_record(
+  edit frame: Frame,
+  column: Int,
+  record: Record,
+  night: Night,
+  tomorrow: [Record],
+) {
   ink = record_ink(record, night)
-  heart = if is_loved(record, night) { '♥' } else { ' ' }
-  for row, mark in [heart, record.letter, ' '] {
+  for row, mark in [heart_for(record, night, tomorrow), record.letter, ' '] {
     frame.put(column - 1, top_row + 1 + row, "▐ ▌", ink.style())
     frame.put(column, top_row + 1 + row, "{mark}", ink.block())
   }

@@ -1,6 +1,7 @@
 // Where the player is in a week, and how far its file has fallen behind, if a save has failed.
 import ./game { Game, NightNumber }
 import ./night { Night }
+import ./records { Record }
 import ./week { Day, Week }
 import ./week_file
 
@@ -25,6 +26,12 @@ pub fn Progress.new(take file: Path, take week: Week) -> Progress {
 
 // Today's night, waiting to be opened. Sunday's stays behind the ledger, where it isn't played.
 pub fn Progress.game(self) -> Game { @week.game_on(@today else :sunday) }
+
+// There are none on Sunday.
+pub fn Progress.tomorrows_favorites(self) -> List<Record> {
+  tomorrow = @today?.next() else return []
+  copy @week.roster_on(tomorrow).favorites[..]
+}
 
 // Whether today has a result, which its next closing would replace.
 pub fn Progress.has_closed_today(self) -> Bool { @today != @week.first_unfinished_day() }

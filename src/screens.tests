@@ -81,7 +81,8 @@ fn regular_line(night: Night, place: Int) -> Text {
 // The turntable is in column 5, and a column is 100 units of the rail.
 fn column_for(position: Int) -> Int { (position + 550) / 100 }
 
-pub fn check_machine(screen: Str, night: Night) {
+// `tomorrow` has the next night's favorites, in a week.
+pub fn check_machine(screen: Str, night: Night, tomorrow: [Record] = []) {
   rows = screen.lines().map(line => line.char_list())
   rack = night.jukebox.rack
   expect rows[5][5] == rack.turntable.letter
@@ -90,8 +91,9 @@ pub fn check_machine(screen: Str, night: Night) {
     column = 11 + 3 * slot
     place = night.requests.waiting.find_where(request => request.record == held)
     is_loved = held is some(record) and has_heart(record, night)
+    is_coming = night.ticks >= 3 * 60 * 40 and tomorrow.any(favorite => held == favorite)
     expect "{rows[3][column]}" == if place is some(ahead) { "{ahead + 1}" } else { "─" }
-    expect rows[4][column] == if is_loved { '♥' } else { ' ' }
+    expect rows[4][column] == if is_loved { '♥' } else if is_coming { '♡' } else { ' ' }
     expect rows[5][column] == (held?.letter else ' ')
   }
 

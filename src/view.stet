@@ -298,7 +298,8 @@ fn is_any_pressed(keys: [Key]) -> Bool { keys.any(key => is_pressed(key)) }
 
 fn draw(edit frame: Frame, app: App) {
   night = app.game.night
-  if not app.is_on_ledger() { machine_view.draw(edit frame, night) }
+  tomorrow = app.progress?.tomorrows_favorites() else []
+  if not app.is_on_ledger() { machine_view.draw(edit frame, night, tomorrow) }
   if app.progress is some(progress) {
     week_view.draw_status(edit frame, progress)
     if app.is_warning and app.unsaved_text() is some(loss) {

@@ -1021,3 +1021,62 @@ test "in a terminal that's too small, the warning waits, and q quits though a sa
   player.press("q")
   expect player.session.has_quit()
 }
+
+fn Player.hollow_hearts(edit self) -> Int { @screen().lines()[4].count("♡") }
+
+test "tomorrow's favorites are marked from 11:00 pm" {
+  var player = Player.in_new_week()
+  player.press(" ")
+  while player.app.game.night.ticks < 3 * 60 * 40 - 1 { player.app.game.tick() }
+  expect player.screen().contains("10:59 pm") and not player.screen().contains("♡")
+
+  player.wait(tick_length)
+  at_eleven = player.screen()
+  expect at_eleven.contains("11:00 pm") and player.hollow_hearts() >= 2
+  night = copy player.app.game.night
+
+  player.wait_for_closing()
+  expect player.hollow_hearts() == 2
+
+  player.press("\r ")
+  screens.check_machine(at_eleven, night, player.app.game.night.roster.favorites)
+  board = player.screen()
+  monday = ["Mabel  ♥ C", "Duke   ♥ H", "Rosa   ♥ M", "Hank   ♥ K", "Peggy  ♥ J", "Otis   ♥ P"]
+  expect monday.count(loves => board.contains(loves)) == 4
+  expect Set.of(player.app.game.night.roster.favorites).size == 6
+}
+
+// Looks every 97 ticks, and checks each night's hearts once the next night has shown its favorites.
+test "all week long, the screen says what's really so" {
+  habits = each(Habits.all)
+  var player = Player.in_new_week(u32(Int(habits))), sum = 0
+  for day in Day.all {
+    player.press(" ")
+    var erratic = Erratic.new(habits, u64(Int(day))), seen = List<(Text, Night)>()
+    while player.app.game.night.ticks < 4 * 60 * 40 - 1 {
+      if player.app.game.night.ticks % 97 == 0 {
+        screen = player.screen()
+        screens.check_diner(screen, player.app.game.night)
+        screens.check_guidance(screen, player.app.game.night)
+        screens.check_colors(player.frame(), player.app.game.night)
+        expect has_row(screen, [day.called, "Week so far {money(sum)}"])
+        seen.push((screen, player.app.game.night))
+      }
+
+      erratic.play_tick(edit player.app.game)
+    }
+
+    player.wait_for_closing()
+    tally = player.screen()
+    sum += player.app.game.night.takings()
+    screens.check_closing_tally(tally, player.app.game.night)
+    expect has_row(tally, [day.called, "Week so far {money(sum)}"])
+    seen.push((tally, player.app.game.night))
+
+    player.press("\r")
+    tomorrow = if day == :sunday { [] } else { copy player.app.game.night.roster.favorites[..] }
+    for (screen, night) in seen { screens.check_machine(screen, night, tomorrow) }
+  }
+
+  expect has_row(player.screen(), ["Total", money(sum)])
+}
