@@ -10,17 +10,32 @@ const steps = [
   "3. File the used record in any empty slot. Keep the ♥ favorites close.",
 ]
 
-pub fn draw(edit frame: Frame, heading: Str) {
+const filing_ahead = "   From 11:00 pm, ♡ marks a favorite of tomorrow's, so you can file ahead."
+
+const driving = [
+  "Tap ← or → and the arm keeps going. ▲ marks where it would stop, so press",
+  "Space as ▲ reaches your spot. The arm brakes, then grabs, files or plays.",
+]
+
+const cueing = [
+  "Early? Press Space at the turntable to cue the record, and it follows the",
+  "song with no gap. Driving or braking calls the cue off.",
+]
+
+const scoring = "Skipped customers tip less. Silence and wrong songs come out of your tips."
+
+pub fn draw(edit frame: Frame, heading: Str, is_week: Bool) {
   stage.put_centered(edit frame, 1, " ♪ INSIDE THE JUKEBOX ♫ ", Ink.pink.block())
   card.outline(edit frame, :pink, heading)
+  put_lines(edit frame, 1, steps, :plain)
+  if is_week { put_lines(edit frame, 4, [filing_ahead], :plain) }
+  put_lines(edit frame, 5, driving, :green)
+  put_lines(edit frame, 7, cueing, :teal)
+  put_lines(edit frame, 9, [scoring], :gold)
+}
 
-  left = card.left + 3
-  for row, step in steps { frame.put(left, card.top + 2 + row, step, Ink.plain.style()) }
-  driving = "Tap ← or → and the arm keeps going. ▲ marks where it would stop, so press"
-  gripping = "Space as ▲ reaches your spot. The arm brakes, then grabs, files or plays."
-  frame.put(left, card.top + 6, driving, Ink.green.style())
-  frame.put(left, card.top + 7, gripping, Ink.green.style())
-
-  scoring = "Skipped customers tip less. Silence and wrong songs come out of your tips."
-  frame.put(left, card.top + 9, scoring, Ink.gold.style())
+fn put_lines(edit frame: Frame, first_row: Int, lines: [Str], ink: Ink) {
+  for row, line in lines {
+    frame.put(card.left + 3, card.top + first_row + row, line, ink.style())
+  }
 }

@@ -320,10 +320,11 @@ fn draw(edit frame: Frame, app: App) {
     return
   }
 
+  is_week = app.progress is not none
   match app.phase {
     :unopened => {
       is_replay = app.progress is some(progress) and progress.has_closed_today()
-      help_view.draw(edit frame, if is_replay { "{name}, again" } else { name })
+      help_view.draw(edit frame, if is_replay { "{name}, again" } else { name }, is_week)
       put_keys(edit frame, "Space open the diner   q quit")
     }
     :playing => {
@@ -334,7 +335,7 @@ fn draw(edit frame: Frame, app: App) {
       )
     }
     :paused => {
-      help_view.draw(edit frame, "Paused")
+      help_view.draw(edit frame, "Paused", is_week)
       put_keys(edit frame, "Space carry on   q quit")
     }
     :asking => question_view.draw_in_night(edit frame, app.unsaved_text())

@@ -1080,3 +1080,13 @@ test "all week long, the screen says what's really so" {
 
   expect has_row(player.screen(), ["Total", money(sum)])
 }
+
+test "the instructions explain cueing, and in a week the hollow heart, inside their card" {
+  is_week = each(true, false)
+  var player = if is_week { Player.in_new_week() } else { Player.before_opening(42) }
+  player.press(each("", " p"))
+  screen = player.screen()
+  expect screen.contains("to cue the record") and screen.contains("calls the cue off.")
+  expect has_row(screen, ["♡", "tomorrow"]) == is_week and screen.contains("♡") == is_week
+  expect screen.lines()[13..22].all(line => line.starts_with("│ ") and line.ends_with(" │"))
+}
