@@ -1,4 +1,5 @@
 // A week as it's kept in its file, which is JSON that names each record by its letter.
+import file_details
 import io
 import json { Json }
 import ./game { NightNumber }
@@ -67,7 +68,10 @@ fn record_from(letter: Char) -> Record {
   Record.all.first_where(record => record.letter == letter) else fail Impossible.unknown_record
 }
 
-pub fn load(file: Path) -> Week { decode(io.read(file, max_bytes)) }
+// A pipe is refused, since reading it could wait forever and it couldn't be saved to.
+pub fn load(file: Path) -> Week {
+  decode(file_details.open_regular_file(file).read_all(max_bytes))
+}
 
 // Fails if the name is taken, even by a file that has only just been made.
 pub fn create(file: Path, week: Week) { io.save_new(file, encode(week)) }

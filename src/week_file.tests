@@ -36,6 +36,11 @@ test "a new file never replaces another" {
   expect load("w") == Week { number: 1 }
 }
 
+test "a named pipe is refused" {
+  file_details.make_pipe("w", 0o600)
+  expect load("w") fails io.Error { reason: :not_file, .. }
+}
+
 const slots =
   `["B","C","D","E","F","G","H","I","J","K","L","M","N","O","P","Q","R",null,null,null,null,null]`
 
