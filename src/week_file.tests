@@ -41,6 +41,15 @@ test "a named pipe is refused" {
   expect load("w") fails io.Error { reason: :not_file, .. }
 }
 
+test "a power cut at any point in a save leaves the old week or the new one" {
+  (before, after) = (week_with([100], 1), week_with([100, 200], 1))
+  create("w", before)
+  Disk.power_loss_after = Fs.changes_tried + each(0..10)
+  save("w", after) catch _ {}
+  Disk.restart(each(0..10))
+  expect [before, after].has(load("w"))
+}
+
 const slots =
   `["B","C","D","E","F","G","H","I","J","K","L","M","N","O","P","Q","R",null,null,null,null,null]`
 

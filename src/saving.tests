@@ -1,0 +1,108 @@
+// These tests run the real main on a simulated machine, where it can be killed or lose its disk.
+import extra/tui
+import server/scenarios { HostProcess, becomes_true, read_file, start_command, wait, write_file }
+import ./main
+
+fn shows(game: HostProcess, text: Str) -> Bool {
+  var pane = tui.Pane.new(80, 24, 0)
+  _ = pane.push(game.terminal_output().bytes)
+  pane.frame(0).text().contains(text)
+}
+
+fn start_game(arguments: Str) -> HostProcess {
+  game = start_command(arguments, has_terminal: true)
+  wait(1s)
+  game
+}
+
+// Week 42, after seven days that each took a dollar.
+fn finished_week() -> Text {
+  slots =
+    `["B","C","D","E","F","G","H","I","J","K","L","M","N","O","P","Q","R",null,null,null,null,null]`
+  day = `{"takings":100,"turntable":"A","gripper":null,"slots":` + slots + "}"
+  `{"week":42,"earlier_best":null,"days":[` + List.filled(7, day).join(",") + "]}"
+}
+
+test "a day is kept if the game is killed on its tally, with no key pressed" with scenarios {
+  set_time_limit(120s)
+  scenarios.run(main.main, autostart: false, () => {
+    first = start_game("--week w --night 42")
+    first.type_text(" ")
+    wait(241s)
+    expect shows(first, "CLOSING TIME, MONDAY")
+    first.signal(:kill)
+
+    second = start_game("--week w")
+    expect shows(second, "Tuesday of week 42") and shows(second, "Week so far -$22.80")
+    second.signal(:kill)
+  })
+}
+
+test "whatever fails as a fresh week is saved, the file has the old week or the new"
+    with scenarios {
+  scenarios.run(main.main, autostart: false, () => {
+    write_file("w", finished_week())
+    first = start_game("--week w")
+    simulate(() => {
+      first.type_text("\r")
+      wait(1s)
+    })
+
+    was_saved = shows(first, "Monday of week 49") and not shows(first, "Not saved")
+    first.signal(:kill)
+    second = start_game("--week w")
+    expect shows(second, "Monday of week 49") or not was_saved and read_file("w") == finished_week()
+    second.signal(:kill)
+  })
+}
+
+test "whatever fails as a new file is made, it's whole or it isn't there" with scenarios {
+  scenarios.run(main.main, autostart: false, () => {
+    simulate(() => start_game("--week w --night 42").signal(:kill))
+    game = start_game(if read_file("w") is none { "--week w --night 42" } else { "--week w" })
+    expect shows(game, "Monday of week 42")
+    game.signal(:kill)
+  })
+}
+
+test "of two games that begin a week in one file at once, only one does" with scenarios {
+  scenarios.run(main.main, autostart: false, () => {
+    games = simulate(only: [], () => {
+      started = ["1", "2"].map(n => start_command("--week w --night {n}", has_terminal: true))
+      expect becomes_true(1m, () => {
+        started.all(game => game.exit_code() is not none or shows(game, "Monday"))
+      })
+
+      started
+    })
+
+    expect games.count(game => game.exit_code() is none) == 1
+    number = if games[0].exit_code() is none { 1 } else { 2 }
+    for game in games { game.signal(:kill) }
+    back = start_game("--week w")
+    expect shows(back, "Monday of week {number}")
+    back.signal(:kill)
+  })
+}
+
+test "two games that save at once leave a whole week" with scenarios {
+  scenarios.run(main.main, autostart: false, () => {
+    write_file("w", finished_week())
+    games = [start_game("--week w"), start_game("--week w")]
+    simulate(only: [], () => {
+      for game in games { game.type_text("\r") }
+
+      // The simulation delays each step of a save, and the screen changes once that's over.
+      expect becomes_true(1m, () => games.all(game => shows(game, "Monday of week 49")))
+    })
+
+    for game in games {
+      expect not shows(game, "Not saved")
+      game.signal(:kill)
+    }
+
+    back = start_game("--week w")
+    expect shows(back, "Monday of week 49")
+    back.signal(:kill)
+  })
+}
