@@ -29,6 +29,10 @@ pub type Roster {
   pub readonly favorites: [Record; regular_count],
   pub readonly hours: [Hours; regular_count],
 }
+  // No two regulars share a favorite.
+  claim every later in 0..6 {
+    every earlier in 0..later { @favorites[earlier] != @favorites[later] }
+  }
 
 pub fn Roster.usual() -> Roster {
   Roster {
@@ -47,15 +51,30 @@ pub fn Roster.usual() -> Roster {
 // Turns this into the next night's roster. Two regulars fall for records that nobody loved, and
 // the hours are dealt out again until they differ.
 pub fn Roster.change(edit self, edit rng: Rng) {
+  claim follows(old self, self)
+
   first = rng.below(regular_count)
   second = (first + 1 + rng.below(regular_count - 1)) % regular_count
-  unloved = Record.all.filter(record => not @favorites.has(record))
-  [one, other] = rng.sample(unloved, 2) else panic("most records are nobody's favorite")
+  one = pick_other_than(@favorites, edit rng)
+  other = pick_other_than(@favorites[..] + [one], edit rng)
   @favorites[first] = one
   @favorites[second] = other
 
   before = copy @hours
   while @hours == before { rng.shuffle(edit @hours) }
+}
+
+fn pick_other_than(taken: [Record], edit rng: Rng) -> Record {
+  claim every record in taken { record != result }
+
+  rng.choice(Record.all.filter(record => not taken.has(record))) else panic("most records are free")
+}
+
+// Exactly two favorites differ, and the same six sets of hours have been dealt in another order.
+pub spec fn follows(before: Roster, after: Roster) -> Bool {
+  [0, 1, 2, 3, 4, 5].count(at => after.favorites[at] != before.favorites[at]) == 2
+    and is_permutation(after.hours, before.hours)
+    and after.hours != before.hours
 }
 
 // The regulars are those who have a favorite.

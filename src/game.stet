@@ -33,6 +33,7 @@ pub type Game {
 
 pub fn Game.new(number: NightNumber) -> Game {
   claim result.number == number and rules.is_fresh(result.night)
+  claim result.night.roster == Roster.usual()
   claim result.night.jukebox.rack.turntable is :open_all_night
     and result.night.jukebox.rack.gripper is none
 

@@ -43,6 +43,11 @@ pub type Night {
   claim @silent_ticks <= @ticks <= closing_tick
     and @wrong_songs <= @ticks
     and @travel <= top_speed * @ticks
+  // Songs take at least 280 ticks, which keeps the takings within their type.
+  claim 280 * @wrong_songs <= @ticks - @silent_ticks
+    and 280 * (@wrong_songs + 1) <= @ticks - @silent_ticks + @jukebox.song_left
+  claim 280 * @requests.served.size.ceil_div(6) <= @ticks
+    and 280 * (@requests.served.size.ceil_div(6) + 1) <= @ticks + @jukebox.song_left
   // The line fits on the six rows of its board, and nobody is in it twice.
   claim @requests.waiting.size <= 6
   claim every customer: Customer {
@@ -57,6 +62,8 @@ pub fn Night.new(take rack: Rack, roster: Roster) -> Night {
   claim result.ticks == 0 and result.silent_ticks == 0 and result.wrong_songs == 0
   claim result.requests.waiting.is_empty() and result.requests.served.is_empty()
   claim result.jukebox.song_left == rack.turntable.seconds * ticks_per_second
+
+  claim result.jukebox.rack == rack and result.roster == roster and rules.is_fresh(result)
 
   Night { jukebox: Jukebox.new(rack), roster, requests: Requests.new() }
 }
@@ -174,6 +181,8 @@ pub fn Night.wrong_song_fine(self) -> Int {
 
 // The tips less the fines, which can leave the player owing.
 pub fn Night.takings(self) -> Takings {
+  claim never panics
+
   // Silence costs a cent for each four ticks or part of them, and a wrong song costs 50.
   claim result
     == @requests.served.sum(request => tip_for(request.passed_over))

@@ -2,7 +2,8 @@
 import ./game { Game, NightNumber }
 import ./night { Night }
 import ./records { Record }
-import ./week { Day, Week }
+import ./rules
+import ./week { Day, Shift, Week, roster_on }
 import ./week_file
 
 // Something that calls for a save, and the number of the week that it happened in.
@@ -17,26 +18,53 @@ pub type Progress {
   // What has happened since the last save that worked, oldest first.
   pub readonly unsaved: List<Milestone> = [],
 }
+  // Today is the last finished day or the first unfinished one, and the ledger follows all seven.
+  claim match @today {
+    some(day) => @week.shifts.size - 1 <= Int(day) <= @week.shifts.size
+    none => @week.shifts.size == 7
+  }
 
 // Takes up the week that the file holds, at its first unfinished day.
 pub fn Progress.new(take file: Path, take week: Week) -> Progress {
+  claim result.week == week and result.today == Day.all.get(week.shifts.size)
+  claim result.unsaved.is_empty()
+
   today = week.first_unfinished_day()
   Progress { file, week, today }
 }
 
 // Today's night, waiting to be opened. Sunday's stays behind the ledger, where it isn't played.
-pub fn Progress.game(self) -> Game { @week.game_on(@today else :sunday) }
+pub fn Progress.game(self) -> Game {
+  claim rules.is_fresh(result.night)
+  claim if @today is some(day) and day != :monday {
+    result.night.jukebox.rack == @week.shifts[Int(day) - 1].rack
+  }
+
+  @week.game_on(@today else :sunday)
+}
 
 // There are none on Sunday.
 pub fn Progress.tomorrows_favorites(self) -> List<Record> {
   tomorrow = @today?.next() else return []
-  copy @week.roster_on(tomorrow).favorites[..]
+  copy roster_on(@week.number, tomorrow).favorites[..]
 }
 
 // Whether today has a result, which its next closing would replace.
 pub fn Progress.has_closed_today(self) -> Bool { @today != @week.first_unfinished_day() }
 
 pub fn Progress.close_today(edit self, night: Night) {
+  proved require night.is_closed() and @today is not none
+  claim @today == old @today and @week == Week { ..old @week, shifts: @week.shifts }
+  claim @today is some(day)
+    and @week.shifts
+      == (old @week.shifts)[..Int(day)]
+        + [Shift { takings: night.takings(), rack: night.jukebox.rack }]
+
+  // The week is saved as it now stands, and counts as unsaved exactly if that fails.
+  claim week_file.save called
+  claim every week_file.save(file, week) returned _ { file == @file and week == @week }
+  claim @unsaved.is_empty() == week_file.save returned _
+
   day = @today else panic("no night is played on the ledger")
   event: Event = if @has_closed_today() { :replayed(day) } else { :closed(day) }
   @week.finish(day, night)
@@ -45,6 +73,16 @@ pub fn Progress.close_today(edit self, night: Night) {
 
 // Goes from a tally to the next day or the ledger, and from the ledger to a fresh week.
 pub fn Progress.move_on(edit self) {
+  claim @today == Day.all.get(@week.shifts.size)
+  claim if old @today is none {
+    @week == (old @week).next() and @unsaved.is_empty() == week_file.save returned _
+  } else {
+    @week == old @week and @unsaved == old @unsaved
+  }
+
+  claim (week_file.save called) == (old @today is none)
+  claim every week_file.save(file, week) returned _ { file == @file and week == @week }
+
   is_on_ledger = @today is none
   if is_on_ledger { @week = @week.next() }
   @today = @week.first_unfinished_day()

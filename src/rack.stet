@@ -26,11 +26,32 @@ pub fn Rack.in_order() -> Rack {
 
 // Returns none unless there's an item for each slot, and every record is in exactly one place.
 pub fn Rack.of(take slots: List<Record?>, gripper: Record?, turntable: Record) -> Rack? {
+  claim (result is not none)
+    == (slots.size == 22 and every record: Record {
+      slots.count_of(record) + Int(gripper == record) + Int(turntable == record) == 1
+    })
+
+  claim if result is some(rack) {
+    rack.slots == slots and rack.gripper == gripper and rack.turntable == turntable
+  }
+
+  prove every record: Record { Record.all[Int(record)] == record }
+  prove every record: Record {
+    slots.count(held => held == some(record)) == slots.count_of(record)
+  } by {
+    counts_agree(slots, record)
+  }
+
   has_each_once = Record.all.all(record => {
-    slots.count(held => held == record) + Int(gripper == record) + Int(turntable == record) == 1
+    slots.count(held => held == some(record)) + Int(gripper == record) + Int(turntable == record)
+      == 1
   })
 
   if slots.size == slot_count and has_each_once { Rack { slots, gripper, turntable } } else { none }
+}
+
+proof fn counts_agree(slots: [Record?], record: Record) {
+  claim slots.count(held => held == some(record)) == slots.count_of(record)
 }
 
 pub fn Rack.shuffle(edit self, edit rng: Rng) { rng.shuffle(edit @slots) }

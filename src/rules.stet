@@ -17,13 +17,18 @@ pub spec fn are_kept(before: Night, after: Night) -> Bool {
     and moves_records_at_rest(before, after)
 }
 
-// A night that's yet to begin has a clean tally and an empty line.
+// A night that's yet to begin has a clean tally, an empty line and a whole song. Its arm is parked
+// at the turntable, with no jam, cue or waiting Space.
 pub spec fn is_fresh(night: Night) -> Bool {
   night.ticks == 0
     and night.silent_ticks == 0
     and night.wrong_songs == 0
     and night.requests.waiting.is_empty()
     and night.requests.served.is_empty()
+    and night.jukebox.song_left == night.jukebox.rack.turntable.seconds * 40
+    and is_standing_at(night, :turntable)
+    and not night.jukebox.is_armed
+    and night.jukebox.reaching_for == 0
 }
 
 spec fn elapsed(before: Night, after: Night) -> Int { after.ticks - before.ticks }

@@ -1,10 +1,11 @@
 // Seven nights that share a rack. A Week is all that's saved, and every night of it is opened from
 // that alone, so it makes no difference whether the player quit in between.
 import random
-import ./customers { Roster }
+import ./customers { Roster, follows }
 import ./game { Game, NightNumber }
 import ./night { Night, Takings, least_takings, most_takings }
 import ./rack { Rack }
+import ./rules
 
 pub table Day | called: Str {
   monday      | "Monday"
@@ -35,33 +36,53 @@ pub data Week {
 
 pub fn Week.first_unfinished_day(self) -> Day? { Day.all.get(@shifts.size) }
 
-pub fn Week.takings(self) -> Total { @shifts.sum(shift => Int(shift.takings)) }
+pub fn Week.takings(self) -> Total {
+  claim never panics
+  claim result == @shifts.sum(shift => shift.takings)
 
-pub fn Week.roster_on(self, day: Day) -> Roster {
-  var roster = Roster.usual()
-  for later in 1..=Int(day) {
-    var rng = random.stream(@number, later)
-    roster.change(edit rng)
-  }
+  @shifts.sum(shift => Int(shift.takings))
+}
 
+// It takes nothing but the week's number and the day, so play can't change it.
+pub fn roster_on(number: NightNumber, day: Day) -> Roster {
+  decreases Int(day)
+
+  if day == :monday { return Roster.usual() }
+  var roster = roster_on(number, Day.all[Int(day) - 1]), rng = random.stream(number, Int(day))
+  roster.change(edit rng)
   roster
+}
+
+pub proof fn regulars_change_each_day(number: NightNumber, today: Day, tomorrow: Day) {
+  require Int(tomorrow) == Int(today) + 1
+  claim if roster_on(number, today) returns before and roster_on(number, tomorrow) returns after {
+    follows(before, after)
+  }
 }
 
 // That day's night, waiting to be opened. The days before it have to be finished.
 pub fn Week.game_on(self, day: Day) -> Game {
-  require Int(day) <= @shifts.size
-
-  var game = Game.new(@number +% u32(Int(day)))
-  if day != :monday {
-    game.night = Night.new(@shifts[Int(day) - 1].rack, @roster_on(day))
+  proved require Int(day) <= @shifts.size
+  claim rules.is_fresh(result.night) and result.number == (@number + Int(day)) % (1 << 32)
+  claim if roster_on(@number, day) returns roster { result.night.roster == roster }
+  claim if day == :monday {
+    identical(result, Game.new(@number))
+  } else {
+    result.night.jukebox.rack == @shifts[Int(day) - 1].rack
   }
 
+  if day == :monday { return Game.new(@number) }
+  var game = Game.new(@number +% u32(Int(day)))
+  game.night = Night.new(@shifts[Int(day) - 1].rack, roster_on(@number, day))
   game
 }
 
 // Enters the night as the first unfinished day, or as a replay that replaces the last finished one.
 pub fn Week.finish(edit self, day: Day, night: Night) {
-  require night.is_closed() and @shifts.size - 1 <= Int(day) <= @shifts.size
+  proved require night.is_closed() and @shifts.size - 1 <= Int(day) <= @shifts.size
+  claim self == Week { ..old self, shifts: @shifts }
+  claim @shifts
+    == (old @shifts)[..Int(day)] + [Shift { takings: night.takings(), rack: night.jukebox.rack }]
 
   @shifts.truncate(Int(day))
   @shifts.push(Shift { takings: night.takings(), rack: night.jukebox.rack })
@@ -69,7 +90,9 @@ pub fn Week.finish(edit self, day: Day, night: Night) {
 
 // The fresh week that follows this finished one.
 pub fn Week.next(self) -> Week {
-  require @shifts.size == days_in_week
+  proved require @shifts.size == days_in_week
+  claim result.number == (@number + 7) % (1 << 32) and result.shifts.is_empty()
+  claim result.earlier_best == max(@takings(), @earlier_best else @takings())
 
   best = if @earlier_best is some(earlier) { max(earlier, @takings()) } else { @takings() }
   Week { number: @number +% days_in_week, earlier_best: best }

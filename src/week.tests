@@ -49,7 +49,7 @@ test "each night opens afresh with the last one's rack, and the takings add up" 
 
     tomorrow = day.next() else break
     expect week.game_on(tomorrow).night
-      == Night.new(night.jukebox.rack, Week { number }.roster_on(tomorrow))
+      == Night.new(night.jukebox.rack, roster_on(number, tomorrow))
   }
 
   expect week.first_unfinished_day() is none
@@ -71,10 +71,9 @@ test "a replay opens as the day did, and replaces it for better or worse" {
 }
 
 test "from each day to the next, two favorites change and the hours move" (number: NightNumber) {
-  week = Week { number }
-  expect week.roster_on(:monday) == Roster.usual()
+  expect roster_on(number, :monday) == Roster.usual()
   for day in Day.all {
-    (today, tomorrow) = (week.roster_on(day), week.roster_on(day.next() else break))
+    (today, tomorrow) = (roster_on(number, day), roster_on(number, day.next() else break))
     expect [0, 1, 2, 3, 4, 5].count(at => today.favorites[at] != tomorrow.favorites[at]) == 2
     expect Set.of(tomorrow.favorites).size == 6 and tomorrow.hours != today.hours
   }

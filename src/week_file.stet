@@ -31,12 +31,17 @@ pub Impossible is Shown {
   }
 }
 
-fn encode(week: Week) -> Text {
-  days = week.shifts.map(saved_day)
-  json.pretty(json.encode(SavedWeek { week: week.number, earlier_best: week.earlier_best, days }))
+fn encode(week: Week) -> Text { json.pretty(json.encode(saved_week(week))) }
+
+fn saved_week(week: Week) -> SavedWeek {
+  claim is_week(result, week)
+
+  SavedWeek { week: week.number, earlier_best: week.earlier_best, days: week.shifts.map(saved_day) }
 }
 
 fn saved_day(shift: Shift) -> SavedDay {
+  claim is_shift(result, shift)
+
   SavedDay {
     takings: shift.takings,
     turntable: shift.rack.turntable.letter,
@@ -45,8 +50,13 @@ fn saved_day(shift: Shift) -> SavedDay {
   }
 }
 
-fn decode(contents: [u8]) -> Week {
-  saved = json.decode_saved<SavedWeek>(contents)
+fn decode(contents: [u8]) -> Week { week_from(json.decode_saved<SavedWeek>(contents)) }
+
+fn week_from(saved: SavedWeek) -> Week {
+  claim every week: Week {
+    if is_week(saved, week) { succeeds and result == week }
+  }
+
   if saved.days.size > days_in_week { fail Impossible.too_many_days }
   Week {
     number: saved.week,
@@ -56,17 +66,53 @@ fn decode(contents: [u8]) -> Week {
 }
 
 fn shift_from(day: SavedDay) -> Shift {
+  claim every shift: Shift {
+    if is_shift(day, shift) { succeeds and result == shift }
+  }
+
   slots = day.slots.map(letter => held_from(letter))
+  prove every shift: Shift {
+    if is_shift(day, shift) { slots == shift.rack.slots }
+  }
+
   rack =
     Rack.of(slots, held_from(day.gripper), record_from(day.turntable)) else fail Impossible.bad_rack
   Shift { takings: day.takings, rack }
 }
 
-fn held_from(letter: Char?) -> Record? { record_from(try letter) }
+fn held_from(letter: Char?) -> Record? {
+  claim every held: Record? {
+    if letter == held?.letter { succeeds and result == held }
+  }
+
+  record_from(try letter)
+}
 
 fn record_from(letter: Char) -> Record {
+  claim every record: Record {
+    if letter == record.letter { succeeds and result == record }
+  }
+
   Record.all.first_where(record => record.letter == letter) else fail Impossible.unknown_record
 }
+
+spec fn is_week(saved: SavedWeek, week: Week) -> Bool {
+  saved.week == week.number
+    and saved.earlier_best == week.earlier_best
+    and saved.days.size == week.shifts.size
+    and every at in 0..saved.days.size { is_shift(saved.days[at], week.shifts[at]) }
+}
+
+spec fn is_shift(day: SavedDay, shift: Shift) -> Bool {
+  day.takings == shift.takings
+    and day.turntable == shift.rack.turntable.letter
+    and day.gripper == shift.rack.gripper?.letter
+    and day.slots.size == 22
+    and every slot in 0..22 { day.slots[slot] == shift.rack.slots[slot]?.letter }
+}
+
+// Any week reads back exactly as it was written.
+pub proof fn reads_back(week: Week) { claim decode(encode(week)) == week }
 
 // A pipe is refused, since reading it could wait forever and it couldn't be saved to.
 pub fn load(file: Path) -> Week {
