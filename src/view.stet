@@ -30,15 +30,31 @@ pub type App {
   // q has asked about a failed save, before opening, on the tally or on the ledger.
   is_warning: Bool = false,
 }
+  // A night of a week that has closed is that week's last finished day.
+  claim if @progress is some(progress) and @game.night.ticks >= 4 * 60 * 40 {
+    progress.today is some(day)
+      and progress.week.shifts.size == Int(day) + 1
+      and progress.week.shifts[Int(day)].rack == @game.night.jukebox.rack
+  }
+  // Nothing is played behind the ledger or the warning, and there's no warning without a loss.
+  claim if @progress is some(progress) and progress.today is none { @phase == :unopened }
+  claim if @is_warning {
+    (@phase == :unopened or @game.night.ticks >= 4 * 60 * 40)
+      and @progress is some(progress)
+      and not progress.unsaved.is_empty()
+  }
 
 pub fn App.new(number: NightNumber) -> App {
   claim result.phase == :unopened and rules.is_fresh(result.game.night)
+  claim result.progress is none and not result.is_warning
 
   App { game: Game.new(number) }
 }
 
 pub fn App.in_week(take progress: Progress) -> App {
   claim result.phase == :unopened and rules.is_fresh(result.game.night)
+  claim identical(result.progress, some(progress)) and not result.is_warning
+  claim identical(result.game, progress.game())
 
   game = progress.game()
   App { game, progress }
@@ -52,6 +68,8 @@ fn App.unsaved_text(self) -> Text? { week_view.unsaved_text(try @progress) }
 
 // There's no night to lose, so this asks only if a save has failed.
 fn App.quit_between_nights(edit self) {
+  proved require @phase == :unopened or @game.night.is_closed()
+
   is_behind = @progress is some(progress) and not progress.unsaved.is_empty()
   if is_behind { @is_warning = true } else { ui.quit() }
 }
@@ -74,11 +92,12 @@ fn App.replay(edit self) {
 // This runs again after every key or timer, so the state changes only inside a handler.
 pub fn show(edit app: App) {
   spec was = old app.game.night
-  claim if not was.is_closed() { rules.are_kept(was, app.game.night) }
+  spec has_night = not was.is_closed() and not (old app).is_on_ledger()
+  claim if has_night { rules.are_kept(was, app.game.night) }
 
   // A pause or the question leaves the night and the crowd's luck exactly as they were, from the
   // key that stops play to the key that carries on.
-  claim if not was.is_closed() and (old app.phase != :playing or app.phase != :playing) {
+  claim if has_night and (old app.phase != :playing or app.phase != :playing) {
     identical(app.game, old app.game)
   }
 
@@ -87,31 +106,29 @@ pub fn show(edit app: App) {
     any ui.is_pressed(key) returned true { carries_on(key) }
   }
 
-  claim if not was.is_closed() and old app.phase != :playing {
+  claim if has_night and old app.phase != :playing and not old app.is_warning {
     (app.phase == :playing) == any ui.is_pressed(key) returned true { carries_on(key) }
   }
 
   // During play, p or Esc always pauses, and nothing else does.
-  claim if not was.is_closed() and old app.phase == :playing {
+  claim if has_night and old app.phase == :playing {
     (app.phase == :paused)
       == any ui.is_pressed(key) returned true { key is :escape | :char('p' | 'P') }
   }
 
   // In play or in a pause, q always asks if there's room to, and nothing else does.
-  claim if not was.is_closed()
-      and old app.phase is :playing | :paused
-      and not is_too_small returned true {
+  claim if has_night and old app.phase is :playing | :paused and not is_too_small returned true {
     (app.phase == :asking) == any ui.is_pressed(key) returned true { key is :char('q' | 'Q') }
   }
 
   // At the question, n or Esc always leaves the night paused, and nothing else does.
-  claim if not was.is_closed() and old app.phase == :asking {
+  claim if has_night and old app.phase == :asking {
     (app.phase == :paused)
       == any ui.is_pressed(key) returned true { key is :escape | :char('n' | 'N') }
   }
 
   // A night opens only into play, and never goes back to having nothing to lose.
-  claim if not was.is_closed() {
+  claim if has_night {
     if old app.phase == :unopened {
       app.phase is :unopened | :playing
     } else {
@@ -119,11 +136,15 @@ pub fn show(edit app: App) {
     }
   }
 
-  // No key ends a night that the player can see, except a y that answers the question.
-  spec is_at_stake = not was.is_closed() and old app.phase != :unopened
+  // While the player can see the game, no key loses a night or what isn't saved, except a y that
+  // answers the question.
+  spec is_in_night = has_night and old app.phase != :unopened
+  spec is_behind = old app.progress is some(progress) and not progress.unsaved.is_empty()
+  spec is_at_stake = is_in_night or is_behind
   claim before ui.quit() {
     if is_at_stake and not is_too_small returned true {
-      old app.phase == :asking and any ui.is_pressed(key) returned true { key is :char('y' | 'Y') }
+      (if is_in_night { old app.phase == :asking } else { old app.is_warning })
+        and any ui.is_pressed(key) returned true { key is :char('y' | 'Y') }
     } else {
       any ui.is_pressed(key) returned true { key is :char('q' | 'Q') }
     }
@@ -137,6 +158,27 @@ pub fn show(edit app: App) {
       any ui.is_pressed(key) returned true { key is :char('q' | 'Q') }
     }
 
+  // Between nights, q always warns of what isn't saved, and going back changes nothing.
+  claim if not old app.is_warning {
+    app.is_warning
+      == (is_behind
+        and not is_in_night
+        and not is_too_small returned true
+        and any ui.is_pressed(key) returned true { key is :char('q' | 'Q') })
+  }
+
+  claim if old app.is_warning {
+    (not app.is_warning) == any ui.is_pressed(key) returned true {
+      carries_on(key) or key is :escape | :char('n' | 'N')
+    }
+  }
+
+  claim if old app.is_warning or app.is_warning {
+    identical(app.game, old app.game)
+      and identical(app.progress, old app.progress)
+      and app.phase == old app.phase
+  }
+
   // Wherever a small letter would have been taken, its capital is. Neither needs Shift or Ctrl.
   claim every ui.is_pressed(key) returned was_pressed {
     if not was_pressed and key is :char(letter) and letter is 'a'..='z' {
@@ -147,28 +189,28 @@ pub fn show(edit app: App) {
   claim before ui.is_pressed(_, mods, _) { mods is :plain }
 
   // Only a key that drives or brakes calls off a cue or a stop. A second Space or a pause doesn't.
-  claim if not was.is_closed() and not rules.orders_stand(was, app.game.night) {
+  claim if has_night and not rules.orders_stand(was, app.game.night) {
     any ui.is_pressed(key) returned true { works_motor(key) }
   }
 
   // The machine does nothing that no key told it to.
-  claim if not was.is_closed() and not rules.waits_for_orders(was, app.game.night) {
+  claim if has_night and not rules.waits_for_orders(was, app.game.night) {
     any ui.is_pressed(key) returned true { works_motor(key) or works_gripper(key) }
   }
 
   // The clock moves once for each beat of the timer.
   claim before ui.every(_, period) { period == 25ms }
-  claim if not was.is_closed() {
+  claim if has_night {
     app.game.night.ticks == was.ticks + Int(ui.every returned true)
   }
 
-  // Only Enter or r dismisses the tally.
-  claim if was.is_closed() and app.game.night != was {
+  // Only Enter or r dismisses the tally or the ledger.
+  claim if not has_night and app.game.night != was {
     any ui.is_pressed(key) returned true { key is :enter | :char('r' | 'R') }
   }
 
   // The next night waits for the player, and nothing is carried over into its tally.
-  claim if was.is_closed() and app.game.night != was {
+  claim if not has_night and app.game.night != was {
     app.phase == :unopened and rules.is_fresh(app.game.night)
   }
 
