@@ -36,11 +36,16 @@ pub fn Progress.new(take file: Path, take week: Week) -> Progress {
 // Today's night, waiting to be opened. Sunday's stays behind the ledger, where it isn't played.
 pub fn Progress.game(self) -> Game {
   claim rules.is_fresh(result.night)
-  claim if @today is some(day) and day != :monday {
-    result.night.jukebox.rack == @week.shifts[Int(day) - 1].rack
-  }
+  claim @opens_with(result)
 
   @week.game_on(@today else :sunday)
+}
+
+// This is the game that the week alone gives for today, which has yesterday's rack.
+pub spec fn Progress.opens_with(self, game: Game) -> Bool {
+  day = @today else return true
+  (day == :monday or game.night.jukebox.rack == @week.shifts[Int(day) - 1].rack)
+    and if @week.game_on(day) returns opening { identical(game, opening) }
 }
 
 // There are none on Sunday.

@@ -12,7 +12,8 @@ import ./question_view
 import ./rules
 import ./stage { Ink }
 import ./ticks { tick_length }
-import ./week { Day }
+import ./week { Day, Shift, Week }
+import ./week_file
 import ./week_view
 
 // Where the player is in a night. Once the night has closed, its tally shows whatever the phase.
@@ -54,7 +55,7 @@ pub fn App.new(number: NightNumber) -> App {
 pub fn App.in_week(take progress: Progress) -> App {
   claim result.phase == :unopened and rules.is_fresh(result.game.night)
   claim identical(result.progress, some(progress)) and not result.is_warning
-  claim identical(result.game, progress.game())
+  claim progress.opens_with(result.game)
 
   game = progress.game()
   App { game, progress }
@@ -214,6 +215,43 @@ pub fn show(edit app: App) {
     app.phase == :unopened and rules.is_fresh(app.game.night)
   }
 
+  // A week changes only as a night closes or the ledger is left, and then it's always saved.
+  claim match (old app.progress, app.progress) {
+    (some(before), some(after)) => if closes(old app, app) {
+      after.today == before.today
+        and before.today is some(day)
+        and enters(before.week, day, app.game.night, after.week)
+    } else if leaves_ledger(old app, app) {
+      after.week == before.week.next()
+    } else {
+      after.week == before.week and after.unsaved == before.unsaved
+    }
+    (none, none) => true
+    else => false
+  }
+
+  claim (week_file.save called)
+    == (app.progress is not none and (closes(old app, app) or leaves_ledger(old app, app)))
+  claim every week_file.save(_, saved) returned _ { saved == app.progress?.week }
+  claim if week_file.save called {
+    app.progress is some(after) and after.unsaved.is_empty() == week_file.save returned _
+  }
+
+  // Enter brings up just what a start from the week's file would, with the rack as it was left.
+  claim if moves_on(old app) and app.progress is some(after) {
+    after.today == Day.all.get(after.week.shifts.size) and after.opens_with(app.game)
+  }
+
+  claim if moves_on(old app) and was.is_closed() and app.today() is not none {
+    app.game.night.jukebox.rack == was.jukebox.rack
+  }
+
+  // Nothing else changes the day, and r opens the same one again.
+  claim if not moves_on(old app) { app.today() == (old app).today() }
+  claim if not has_night and app.game.night != was and app.progress is some(after) {
+    after.opens_with(app.game)
+  }
+
   ui.with_size((columns, rows) => {
     // The night stands still while the player can't see all of it, and so does the question.
     claim if columns < 80 or rows < 24 { identical(app, old app) }
@@ -226,6 +264,29 @@ pub fn show(edit app: App) {
       (edit screen) => stage.draw_centered(edit screen, (edit frame) => draw(edit frame, app))
     )
   })
+}
+
+spec fn closes(before: App, after: App) -> Bool {
+  not before.game.night.is_closed() and after.game.night.is_closed()
+}
+
+spec fn leaves_ledger(before: App, after: App) -> Bool {
+  before.is_on_ledger() and not after.is_on_ledger()
+}
+
+// Enter was pressed on a tally or the ledger.
+spec fn moves_on(before: App) -> Bool {
+  (before.game.night.is_closed() or before.is_on_ledger())
+    and not before.is_warning
+    and any ui.is_pressed(key) returned true { key is :enter }
+}
+
+// The night takes that day's place in the week, and the days before it stay as they were.
+spec fn enters(before: Week, day: Day, night: Night, after: Week) -> Bool {
+  after == Week { ..before, shifts: after.shifts }
+    and Int(day) <= before.shifts.size <= Int(day) + 1
+    and after.shifts
+      == before.shifts[..Int(day)] + [Shift { takings: night.takings(), rack: night.jukebox.rack }]
 }
 
 spec fn carries_on(key: Key) -> Bool { key is :enter | :char(' ') | :char('p' | 'P') }
