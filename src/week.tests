@@ -87,3 +87,21 @@ test "the next week is numbered seven higher, and keeps the best total" {
   expect week.takings() == -15_960
   expect week.next() == Week { number: u32(next), earlier_best: Total(best) }
 }
+
+test "a regular with a new favorite mostly asks for that one" {
+  var asked = 0, asked_for_favorite = 0
+  for number in 1..=5 {
+    var week = Week { number: u32(number) }
+    for day in Day.all {
+      night = week.play(day, :careful, 1)
+      for request in night.requests.served {
+        favorite = night.roster.favorite_of(request.customer)
+        if favorite == Roster.usual().favorite_of(request.customer) { continue }
+        asked += 1
+        asked_for_favorite += Int(favorite == request.record)
+      }
+    }
+  }
+
+  expect asked >= 100 and 3 * asked_for_favorite > 2 * asked
+}

@@ -2,8 +2,9 @@
 //
 // Keep this to starting, a key or two and quitting. Test whole screens with a ui.Session.
 import exec
+import io
 import net
-import settings
+import system
 import tasks
 import extra/tui
 
@@ -15,8 +16,8 @@ fn wait_for(terminal: net.Conn, edit screen: tui.Pane, text: Str) {
   }
 }
 
-fn main() {
-  program = settings.program("PROGRAM") else panic("PROGRAM isn't set")
+// Starts the game, lets `play` type into it until it quits, and checks that it ended cleanly.
+fn run_game<E>(command: Command, play: fn(net.Conn, edit tui.Pane) fails E) {
   options = exec.Start {
     input: :terminal,
     output: :terminal,
@@ -25,20 +26,60 @@ fn main() {
     input_permit: exec.any_input(),
   }
 
-  :started(child) = exec.start(program, options) else panic("it didn't start")
+  :started(child) = exec.start(command, options) else panic("it didn't start")
   terminal = Exec.stream(child, :input) else panic("it has no terminal")
   var screen = tui.Pane.new(80, 24, 0)
-  wait_for(terminal, edit screen, "INSIDE THE JUKEBOX")
-  terminal.add(" ".bytes)
-  wait_for(terminal, edit screen, "Requests")
-  terminal.add("d".bytes)
-  wait_for(terminal, edit screen, "►")
-  wait_for(terminal, edit screen, "Space grabs")
-  terminal.add("q".bytes)
-  wait_for(terminal, edit screen, "Quit, and lose this night?")
-  terminal.add("y".bytes)
+  play(terminal, edit screen)
 
   // Read to the end, since it can't end while the terminal's buffer is full.
   while tasks.limit_waits(10s, () => terminal.next()) is not none {}
   if not exec.wait_for_end(child) is :exited(0) { panic("it didn't end cleanly") }
+}
+
+fn play_a_night(program: system.Setting) {
+  run_game("{program}", (terminal, edit screen) => {
+    wait_for(terminal, edit screen, "INSIDE THE JUKEBOX")
+    terminal.add(" ".bytes)
+    wait_for(terminal, edit screen, "Requests")
+    terminal.add("d".bytes)
+    wait_for(terminal, edit screen, "►")
+    wait_for(terminal, edit screen, "Space grabs")
+    terminal.add("q".bytes)
+    wait_for(terminal, edit screen, "Quit, and lose this night?")
+    terminal.add("y".bytes)
+  })
+}
+
+// A finished week is the largest save, and leaving its ledger saves without a four-minute wait.
+fn leave_a_ledger(program: system.Setting) {
+  slots =
+    `["B","C","D","E","F","G","H","I","J","K","L","M","N","O","P","Q","R",null,null,null,null,null]`
+  day = `{"takings":100,"turntable":"A","gripper":null,"slots":` + slots + "}"
+  io.make_folders("diner")
+  io.save(
+    "diner/w",
+    `{"week":42,"earlier_best":null,"days":[` + List.filled(7, day).join(",") + "]}",
+  )
+
+  run_game("{program} --week diner/w", (terminal, edit screen) => {
+    wait_for(terminal, edit screen, "THE END OF WEEK 42")
+    io.rename("diner", "elsewhere")
+    terminal.add("\rq".bytes)
+    wait_for(terminal, edit screen, "Quit, and lose what isn't saved?")
+    terminal.add("y".bytes)
+  })
+
+  io.rename("elsewhere", "diner")
+  for (shown, keys) in [("THE END OF WEEK 42", "\rq"), ("Monday of week 49", "q")] {
+    run_game("{program} --week diner/w", (terminal, edit screen) => {
+      wait_for(terminal, edit screen, shown)
+      terminal.add(keys.bytes)
+    })
+  }
+}
+
+fn main() {
+  program = Env.get("PROGRAM") else panic("PROGRAM isn't set")
+  play_a_night(program)
+  leave_a_ledger(program)
 }
