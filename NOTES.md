@@ -2,6 +2,7 @@
 
 ## Open questions
 - What should happen if two copies of the game have the same week's file open? For now each plays its own week, and the last to save wins, so the file is always whole but can lose the other's days.
+- Should renaming the folder that the game was started in stop its saves? The ticket's case 8 is taken to mean a folder that FILE names, as in `--week diner/w`. With a plain `--week w`, saves follow the working folder to its new name and still work, so there's no warning.
 
 ## Rules that must always hold
 1. No record is ever lost or doubled. Each is in exactly one slot, in the gripper or on the turntable.
@@ -49,5 +50,5 @@
 - A replay starts from the rack that the day opened with. Until it closes, the earlier result stays saved, and still counts in the takings so far. A day can't be replayed once I've left its tally for the next day or quit.
 - The earlier best is the highest total of the file's finished weeks before this one, even if it's negative.
 - The file is saved when a week begins and at each closing time, before the tally shows, and at no other time. A new file is made before the terminal is taken over.
-- A file that can't be read or made, isn't a whole save or describes an impossible week is named on standard error, with status 1. A week is impossible if it has over seven days, a rack without each record exactly once, or takings or a best beyond what any play could reach. `--night` with a file that exists is refused with status 2, whatever the file holds.
+- A file that can't be read or made, isn't a whole save or describes an impossible week is named on standard error, with status 1. A week is impossible if it has over seven days, a rack without each record exactly once, a day's takings outside -$24.00 to $204.00, which no play can pass, or a best outside seven times that. A pipe, a device or a file of over 1 MB isn't read as a save. `--night` with a file that exists is refused with status 2, whatever the file holds.
 - After a save fails, every screen says "Not saved" until one works. Meanwhile q asks wherever the game can be seen, and the question names what would be lost. Before opening, on the tally and on the ledger, y quits, and n, Esc, Space, Enter and p all just go back to that screen.
