@@ -1,8 +1,7 @@
 # Notes
 
 ## Open questions
-- What should happen if two copies of the game have the same week's file open? For now each plays its own week, and the last to save wins, so the file is always whole but can lose the other's days.
-- Should renaming the folder that the game was started in stop its saves? The ticket's case 8 is taken to mean a folder that FILE names, as in `--week diner/w`. With a plain `--week w`, saves follow the working folder to its new name and still work, so there's no warning.
+None.
 
 ## Rules that must always hold
 1. No record is ever lost or doubled. Each is in exactly one slot, in the gripper or on the turntable.
@@ -19,10 +18,12 @@
 12. Quitting between nights and coming back gives exactly the week that I'd have had by playing on.
 13. The week's takings are the sum of its finished days, each counted once.
 14. A week's file is always a whole save, and one that the game refuses is left untouched.
+15. When I go on from the ledger, Monday opens with every record exactly where Sunday left it.
+16. None of last week's takings count toward the new week's.
 
 ## Other rules
 - The night runs from 8:00 to midnight, at a minute a second. It stops on the stroke, even in the middle of a song. Those still waiting tip nothing, and cost nothing.
-- There are 18 records and 22 slots. On a single night or a Monday, record A is on the turntable and the rest are shuffled. The song that a night opens with plays from its start, and isn't a wrong song.
+- There are 18 records and 22 slots. On a single night or the first Monday in a file, record A is on the turntable and the rest are shuffled. The song that a night opens with plays from its start, and isn't a wrong song.
 - The turntable is never empty: playing a record swaps it with the one that was there. The gripper can't swap with a full slot.
 - A request is served, and its tip is paid, when its song starts.
 - Being passed over counts requests, not songs, so one song that answers three later requests passes an earlier customer over three times. Requests that the same song answers aren't ahead of each other.
@@ -44,11 +45,14 @@
 - Without `--week`, nothing is saved.
 
 ## Other rules of a week
-- Monday of week N is exactly night N. Tuesday has the crowd's luck of night N + 1, and so on, and the next week is N + 7. All of these wrap to 0 after the last number.
+- The first Monday in a file is exactly night N, where N is the week's number. A later week's Monday differs from night N only in its rack, which is the one that Sunday's last closing left. Tuesday has the crowd's luck of night N + 1, and so on, and the next week is N + 7. All of these wrap to 0 after the last number.
+- A week that was begun before racks were kept from week to week still has its number's shuffled rack on Monday. Enter on its ledger keeps the rack, even if the week was finished back then.
 - On each night after Monday, exactly two regulars have a new favorite, which nobody loved the night before. The six sets of hours are dealt out again, never just as they were. Both follow from the week's number and the day alone. The trucker, the nurse and the sailor don't change.
-- From 11:00 pm and on the tally, a ♡ marks each filed record that has no ♥ and is a favorite tomorrow. That includes the favorite of a regular who has gone home. Sunday has none.
+- From 11:00 pm and on the tally, a ♡ marks each filed record that has no ♥ and is a favorite tomorrow. That includes the favorite of a regular who has gone home. Sunday's tomorrow is the next week's Monday, which has the usual favorites.
 - A replay starts from the rack that the day opened with. Until it closes, the earlier result stays saved, and still counts in the takings so far. A day can't be replayed once I've left its tally for the next day or quit.
 - The earlier best is the highest total of the file's finished weeks before this one, even if it's negative.
 - The file is saved when a week begins and at each closing time, before the tally shows, and at no other time. A new file is made before the terminal is taken over.
+- Of two games on one file, each plays its own week, and the last to save wins.
+- Saves follow a working folder that's renamed, with no warning. They fail if a folder that FILE names is renamed, as in `--week diner/w`.
 - A file that can't be read or made, isn't a whole save or describes an impossible week is named on standard error, with status 1. A week is impossible if it has over seven days, a rack without each record exactly once, a day's takings outside -$24.00 to $204.00, which no play can pass, or a best outside seven times that. A pipe, a device or a file of over 1 MB isn't read as a save. `--night` with a file that exists is refused with status 2, whatever the file holds.
 - After a save fails, every screen says "Not saved" until one works. Meanwhile q asks wherever the game can be seen, and the question names what would be lost. Before opening, on the tally and on the ledger, y quits, and n, Esc, Space, Enter and p all just go back to that screen.
