@@ -30,6 +30,8 @@ pub data Week {
   number: NightNumber,
   // The highest total of the weeks before this one.
   earlier_best: Total? = none,
+  // The rack as the last week's Sunday left it. Without one, Monday has its number's shuffled rack.
+  kept_rack: Rack? = none,
   // The finished days, from Monday on.
   shifts: List<Shift> = [],
 } where shifts.size <= days_in_week
@@ -65,15 +67,22 @@ pub fn Week.game_on(self, day: Day) -> Game {
   proved require Int(day) <= @shifts.size
   claim rules.is_fresh(result.night) and result.number == (@number + Int(day)) % (1 << 32)
   claim if roster_on(@number, day) returns roster { result.night.roster == roster }
-  claim if day == :monday {
-    identical(result, Game.new(@number))
-  } else {
+  claim if day != :monday {
     result.night.jukebox.rack == @shifts[Int(day) - 1].rack
+  } else if @kept_rack is some(rack) {
+    result.night.jukebox.rack == rack
+  } else {
+    identical(result, Game.new(@number))
   }
 
-  if day == :monday { return Game.new(@number) }
+  rack = if day == :monday {
+    @kept_rack else return Game.new(@number)
+  } else {
+    @shifts[Int(day) - 1].rack
+  }
+
   var game = Game.new(@number +% u32(Int(day)))
-  game.night = Night.new(@shifts[Int(day) - 1].rack, roster_on(@number, day))
+  game.night = Night.new(rack, roster_on(@number, day))
   game
 }
 

@@ -22,10 +22,20 @@ fn first_requests(take game: Game) -> List<(Customer, Char)> {
   game.night.requests.waiting.map(request => (request.customer, request.record.letter))
 }
 
-test "Monday is the night that has the week's number" (number: NightNumber) {
+test "with no kept rack, Monday is the night that has the week's number" (number: NightNumber) {
   monday = Week { number }.game_on(:monday)
   expect monday.night == Game.new(number).night
   expect first_requests(monday) == first_requests(Game.new(number))
+}
+
+test "a kept rack is all that Monday doesn't take from its number" (number: NightNumber) {
+  var rack = Rack.in_order(), single = Game.new(number)
+  rack.grab(1)
+  rack.change_record()
+  single.night = Night.new(rack, Roster.usual())
+
+  monday = Week { number, kept_rack: rack }.game_on(:monday)
+  expect monday.night == single.night and first_requests(monday) == first_requests(single)
 }
 
 test "each later day has the luck of the next number, which wraps" {

@@ -8,8 +8,21 @@ import ./rack { Rack }
 import ./records { Record }
 import ./week { Shift, Total, Week, days_in_week }
 
-data SavedWeek { week: NightNumber, earlier_best: Total?, days: List<SavedDay> }
+data SavedWeek {
+  week: NightNumber,
+  earlier_best: Total?,
+  // Saves from before racks were kept don't have this.
+  kept_rack: SavedRack? = none,
+  days: List<SavedDay>,
+}
+
 data SavedDay { takings: Takings, turntable: Char, gripper: Char?, slots: List<Char?> }
+data SavedRack { turntable: Char, gripper: Char?, slots: List<Char?> }
+
+// A day spells out its rack's fields, since JSON with a Flat in it can't be proved to read back.
+fn SavedDay.rack(self) -> SavedRack {
+  SavedRack { turntable: @turntable, gripper: @gripper, slots: @slots }
+}
 
 SavedWeek is Json {
   is_saved = true
@@ -36,17 +49,28 @@ fn encode(week: Week) -> Text { json.pretty(json.encode(saved_week(week))) }
 fn saved_week(week: Week) -> SavedWeek {
   claim is_week(result, week)
 
-  SavedWeek { week: week.number, earlier_best: week.earlier_best, days: week.shifts.map(saved_day) }
+  SavedWeek {
+    week: week.number,
+    earlier_best: week.earlier_best,
+    kept_rack: week.kept_rack.map(saved_rack),
+    days: week.shifts.map(saved_day),
+  }
 }
 
 fn saved_day(shift: Shift) -> SavedDay {
   claim is_shift(result, shift)
 
-  SavedDay {
-    takings: shift.takings,
-    turntable: shift.rack.turntable.letter,
-    gripper: shift.rack.gripper?.letter,
-    slots: shift.rack.slots.map(held => held?.letter),
+  SavedRack { turntable, gripper, slots } = saved_rack(shift.rack)
+  SavedDay { takings: shift.takings, turntable, gripper, slots }
+}
+
+fn saved_rack(rack: Rack) -> SavedRack {
+  claim is_rack(result, rack)
+
+  SavedRack {
+    turntable: rack.turntable.letter,
+    gripper: rack.gripper?.letter,
+    slots: rack.slots.map(held => held?.letter),
   }
 }
 
@@ -61,6 +85,7 @@ fn week_from(saved: SavedWeek) -> Week {
   Week {
     number: saved.week,
     earlier_best: saved.earlier_best,
+    kept_rack: saved.kept_rack.map(rack => rack_from(rack)),
     shifts: saved.days.map(day => shift_from(day)),
   }
 }
@@ -70,14 +95,21 @@ fn shift_from(day: SavedDay) -> Shift {
     if is_shift(day, shift) { succeeds and result == shift }
   }
 
-  slots = day.slots.map(letter => held_from(letter))
-  prove every shift: Shift {
-    if is_shift(day, shift) { slots == shift.rack.slots }
+  Shift { takings: day.takings, rack: rack_from(day.rack()) }
+}
+
+fn rack_from(saved: SavedRack) -> Rack {
+  claim every rack: Rack {
+    if is_rack(saved, rack) { succeeds and result == rack }
   }
 
-  rack =
-    Rack.of(slots, held_from(day.gripper), record_from(day.turntable)) else fail Impossible.bad_rack
-  Shift { takings: day.takings, rack }
+  slots = saved.slots.map(letter => held_from(letter))
+  prove every rack: Rack {
+    if is_rack(saved, rack) { slots == rack.slots }
+  }
+
+  (gripper, turntable) = (held_from(saved.gripper), record_from(saved.turntable))
+  Rack.of(slots, gripper, turntable) else fail Impossible.bad_rack
 }
 
 fn held_from(letter: Char?) -> Record? {
@@ -99,16 +131,24 @@ fn record_from(letter: Char) -> Record {
 spec fn is_week(saved: SavedWeek, week: Week) -> Bool {
   saved.week == week.number
     and saved.earlier_best == week.earlier_best
+    and match (saved.kept_rack, week.kept_rack) {
+      (some(letters), some(rack)) => is_rack(letters, rack)
+      (none, none) => true
+      else => false
+    }
     and saved.days.size == week.shifts.size
     and every at in 0..saved.days.size { is_shift(saved.days[at], week.shifts[at]) }
 }
 
 spec fn is_shift(day: SavedDay, shift: Shift) -> Bool {
-  day.takings == shift.takings
-    and day.turntable == shift.rack.turntable.letter
-    and day.gripper == shift.rack.gripper?.letter
-    and day.slots.size == 22
-    and every slot in 0..22 { day.slots[slot] == shift.rack.slots[slot]?.letter }
+  day.takings == shift.takings and is_rack(day.rack(), shift.rack)
+}
+
+spec fn is_rack(saved: SavedRack, rack: Rack) -> Bool {
+  saved.turntable == rack.turntable.letter
+    and saved.gripper == rack.gripper?.letter
+    and saved.slots.size == 22
+    and every slot in 0..22 { saved.slots[slot] == rack.slots[slot]?.letter }
 }
 
 // Any week reads back exactly as it was written.

@@ -25,9 +25,16 @@ fn week_with(takings: [Takings], seed: u64) -> Week {
 }
 
 test "a week is loaded as it was saved" (takings: List<Takings>, best: Total?, seed: u64) {
-  week = Week { ..week_with(takings.first_items(7), seed), earlier_best: best }
+  kept_rack = week_with(List.filled(each(0, 7), 0), ~seed).shifts.last()?.rack
+  week = Week { ..week_with(takings.first_items(7), seed), earlier_best: best, kept_rack }
   save("w", week)
   expect load("w") == week and Fs.files["w"].size < 4096
+}
+
+test "the longest save is under 4 KB" {
+  week = week_with(List.filled(7, least_takings), 4_294_967_295)
+  expect encode(Week { ..week, earlier_best: 7 * least_takings, kept_rack: Rack.in_order() }).size
+    < 4096
 }
 
 test "a new file never replaces another" {
@@ -53,15 +60,22 @@ test "a power cut at any point in a save leaves the old week or the new one" {
 const slots =
   `["B","C","D","E","F","G","H","I","J","K","L","M","N","O","P","Q","R",null,null,null,null,null]`
 
-const day = `{"takings":-2280,"turntable":"A","gripper":null,"slots":` + slots + "}"
+const rack_fields = `"turntable":"A","gripper":null,"slots":` + slots
+const day = `{"takings":-2280,` + rack_fields + "}"
 
+// It has no kept rack, as a save from before racks were kept doesn't.
 fn save_of(days: Int) -> Text {
   `{"week":42,"earlier_best":100,"days":[` + List.filled(days, day).join(",") + "]}"
 }
 
+const save_with_kept_rack =
+  `{"week":49,"earlier_best":100,"kept_rack":{` + rack_fields + `},"days":[]}`
+
 test "a save names each record by its letter" {
   shifts = [Shift { takings: -2280, rack: Rack.in_order() }]
   expect decode(save_of(1)) == Week { number: 42, earlier_best: 100, shifts }
+  expect decode(save_with_kept_rack)
+    == Week { number: 49, earlier_best: 100, kept_rack: Rack.in_order() }
 }
 
 test "a save that's cut off anywhere is refused" {
@@ -80,8 +94,9 @@ test "a rack has to hold each record exactly once, in 22 slots" {
     (`"R"`, `"R",null`),
   )
 
-  expect decode(save_of(1).replace(from, to)) fails Impossible.bad_rack
-  expect decode(save_of(1).replace(`"R",null`, `"R","S"`)) fails Impossible.unknown_record
+  good = each(save_of(1), save_with_kept_rack)
+  expect decode(good.replace(from, to)) fails Impossible.bad_rack
+  expect decode(good.replace(`"R",null`, `"R","S"`)) fails Impossible.unknown_record
 }
 
 test "a week has at most seven days" {
@@ -101,6 +116,8 @@ test "a number that no week could have is refused, and so is a missing or an unk
     (`"takings":-2280,`, ""),
     (`"week":42,`, ""),
     ("earlier_best", "best"),
+    (`"turntable":"A",`, ""),
+    ("gripper", "hand"),
   )
 
   expect decode(save_of(1).replace(from, to)) fails json.Error { .. }
