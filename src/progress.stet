@@ -41,10 +41,11 @@ pub fn Progress.game(self) -> Game {
   @week.game_on(@today else :sunday)
 }
 
-// This is the game that the week alone gives for today, which has yesterday's rack.
+// This is the game that the week alone gives for today, which has yesterday's rack, if any.
 pub spec fn Progress.opens_with(self, game: Game) -> Bool {
   day = @today else return true
-  (day == :monday or game.night.jukebox.rack == @week.shifts[Int(day) - 1].rack)
+  left = if day == :monday { @week.kept_rack } else { some(@week.shifts[Int(day) - 1].rack) }
+  (left is none or left == game.night.jukebox.rack)
     and if @week.game_on(day) returns opening { identical(game, opening) }
 }
 
@@ -76,7 +77,7 @@ pub fn Progress.close_today(edit self, night: Night) {
   @save(event)
 }
 
-// Goes from a tally to the next day or the ledger, and from the ledger to a fresh week.
+// Goes from a tally to the next day or the ledger, and from the ledger to the next week.
 pub fn Progress.move_on(edit self) {
   claim @today == Day.all.get(@week.shifts.size)
   claim if old @today is none {

@@ -27,10 +27,12 @@ test "coming back after any night, or a replay, is the same as playing on" {
     expect back.game().night == progress.game().night
     expect (progress.today is none) == (night == 6)
     if progress.today is none {
-      total = progress.week.takings()
+      (total, kept_rack) = (progress.week.takings(), progress.week.shifts[6].rack)
       progress.move_on()
-      expect progress.today == :monday and progress.week == Week { number: 49, earlier_best: total }
+      expect progress.today == :monday
+      expect progress.week == Week { number: 49, earlier_best: total, kept_rack }
       expect come_back().week == progress.week
+        and come_back().game().night.jukebox.rack == kept_rack
     }
   }
 }
@@ -56,7 +58,7 @@ test "what wasn't saved is listed, until a save works and catches up" {
   expect come_back().today == :thursday
 }
 
-test "a week that was never saved as finished still counts as the best, once a save works" {
+test "a week that was never saved as finished still leaves its best and its rack, once a save works" {
   var progress = begin_week()
   Fs.free_bytes = 0
   for _ in 0..7 {
@@ -64,7 +66,7 @@ test "a week that was never saved as finished still counts as the best, once a s
     progress.move_on()
   }
 
-  total = progress.week.takings()
+  (total, rack) = (progress.week.takings(), progress.week.shifts[6].rack)
   progress.move_on()
   expect progress.unsaved.size == 8
   expect progress.unsaved.last() == Milestone { week: 49, event: :began }
@@ -72,4 +74,5 @@ test "a week that was never saved as finished still counts as the best, once a s
   Fs.free_bytes = 1_000_000
   progress.play_today()
   expect come_back().week.earlier_best == total and come_back().today == :tuesday
+  expect come_back().week.kept_rack == rack
 }

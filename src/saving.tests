@@ -38,7 +38,7 @@ test "a day is kept if the game is killed on its tally, with no key pressed" wit
   })
 }
 
-test "whatever fails as a fresh week is saved, the file has the old week or the new"
+test "whatever fails as the next week is saved, the file has the old week or the new"
     with scenarios {
   scenarios.run(main.main, autostart: false, () => {
     write_file("w", finished_week())
@@ -51,7 +51,8 @@ test "whatever fails as a fresh week is saved, the file has the old week or the 
     was_saved = shows(first, "Monday of week 49") and not shows(first, "Not saved")
     first.signal(:kill)
     second = start_game("--week w")
-    expect shows(second, "Monday of week 49") or not was_saved and read_file("w") == finished_week()
+    is_new = shows(second, "Monday of week 49") and shows(second, "▐B▌▐C▌▐D▌▐E▌")
+    expect is_new or not was_saved and read_file("w") == finished_week()
     second.signal(:kill)
   })
 }

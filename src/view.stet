@@ -246,6 +246,14 @@ pub fn show(edit app: App) {
     app.game.night.jukebox.rack == was.jukebox.rack
   }
 
+  // Enter on the ledger opens Monday with Sunday's rack, and with none of last week's takings.
+  claim if moves_on(old app) and old app.progress is some(before) and before.today is none {
+    app.game.night.jukebox.rack == before.week.shifts[6].rack
+      and app.progress is some(after)
+      and after.today == :monday
+      and after.week.takings() == 0
+  }
+
   // Nothing else changes the day, and r opens the same one again.
   claim if not moves_on(old app) { app.today() == (old app).today() }
   claim if not has_night and app.game.night != was and app.progress is some(after) {
@@ -411,7 +419,7 @@ fn draw(edit frame: Frame, app: App) {
 
     if app.is_on_ledger() {
       week_view.draw_ledger(edit frame, progress.week)
-      return put_keys(edit frame, "Enter begin a fresh week   q quit")
+      return put_keys(edit frame, "Enter next week (the rack is kept)   q quit")
     }
   }
 

@@ -738,7 +738,7 @@ fn Player.rack(edit self) -> Text {
 }
 
 const rack_42 = "A .BPKFRHGDQEJ.LNM...OIC ═"
-const rack_after_monday = "C .BPKFRHGDQEJ.LNM...OI. A"
+const rack_after_cueing = "C .BPKFRHGDQEJ.LNM...OI. A"
 
 fn Player.is_waiting_for(edit self, day: Str, so_far: Str) -> Bool {
   screen = @screen()
@@ -770,14 +770,14 @@ test "Tuesday opens with Monday's rack, and adds to its takings" {
 
   player.press("\r")
   player.wait(1s)
-  expect player.is_waiting_for("Tuesday", "-$21.00") and player.rack() == rack_after_monday
+  expect player.is_waiting_for("Tuesday", "-$21.00") and player.rack() == rack_after_cueing
 
   player.press(" ")
   expect has_row(player.screen(), ["♪ Cherry Cola Kiss", " 8.0s"])
   expect player.screen().contains("Tuesday")
 
   player.wait_for_closing()
-  expect has_row(player.screen(), ["Wrong songs  0"]) and player.rack() == rack_after_monday
+  expect has_row(player.screen(), ["Wrong songs  0"]) and player.rack() == rack_after_cueing
   expect has_row(player.screen(), ["Takings", "-$23.20"])
   expect has_row(player.screen(), ["Tuesday", "Week so far -$44.20"])
 }
@@ -818,7 +818,7 @@ test "coming back from the tally gives the same Tuesday, and leaving it loses on
   expect back.session.has_quit()
 
   back = Player.coming_back()
-  expect back.is_waiting_for("Tuesday", "-$21.00") and back.rack() == rack_after_monday
+  expect back.is_waiting_for("Tuesday", "-$21.00") and back.rack() == rack_after_cueing
 }
 
 test "a replay replaces the day when it closes, and not before" {
@@ -830,7 +830,7 @@ test "a replay replaces the day when it closes, and not before" {
   player.press(" ")
   player.wait(1s)
   var back = Player.coming_back()
-  expect back.screen() == tuesday.screen() and back.rack() == rack_after_monday
+  expect back.screen() == tuesday.screen() and back.rack() == rack_after_cueing
 
   player.wait_for_closing()
   expect has_row(player.screen(), ["Takings", "-$22.80"])
@@ -851,12 +851,13 @@ fn Player.idle_to_ledger(edit self) {
   }
 }
 
-test "Sunday is followed by the ledger, and that by a fresh week" {
+test "Sunday is followed by the ledger, and that by a week with the same rack" {
   var player = Player.in_new_week()
   player.idle_to_ledger()
   ledger = player.screen()
   for day in Day.all { expect has_row(ledger, [day.called, "★☆☆☆☆", "-$22.80"]) }
   expect has_row(ledger, ["Total", "-$159.60"]) and not ledger.contains("best")
+  expect has_row(ledger, ["Enter", "the rack is kept", "q quit"])
 
   player.press("r pyn{escape}")
   player.wait(1s)
@@ -869,10 +870,99 @@ test "Sunday is followed by the ledger, and that by a fresh week" {
   player.press("\r")
   var back = Player.coming_back()
   expect player.is_waiting_for("Monday of week 49", "$0.00") and back.screen() == player.screen()
-  expect player.app.game.night == Game.new(49).night
+  expect player.rack() == rack_42
+  expect player.app.game.night
+    == Night.new(Game.new(42).night.jukebox.rack, Game.new(49).night.roster)
 
   player.idle_to_ledger()
   expect has_row(player.screen(), ["Earlier best", "-$159.60"])
+}
+
+fn Player.before_sunday() -> Player {
+  var player = Player.in_new_week()
+  for _ in 0..6 {
+    player.idle()
+    player.press("\r")
+  }
+
+  player
+}
+
+// Is on the tally of week 42's Sunday, having played one record all week.
+fn Player.after_sunday() -> Player {
+  var player = Player.before_sunday()
+  player.press(" ")
+  player.press_at(player.slot_of(:cherry_cola), " ")
+  player.press_at(:turntable, " ")
+  player.wait_for_closing()
+  player
+}
+
+test "Sunday's turntable and gripper are kept week after week, and its takings aren't" {
+  var player = Player.after_sunday()
+  total = 6 * -2280 + player.app.game.night.takings()
+  player.press("\r\r")
+  expect player.is_waiting_for("Monday of week 49", "$0.00") and player.rack() == rack_after_cueing
+
+  for at, day in Day.all {
+    player.press(" ")
+    expect has_row(player.screen(), ["♪ Cherry Cola Kiss", " 8.0s"])
+    player.wait_for_closing()
+    tally = player.screen()
+    expect has_row(tally, ["Wrong songs  0"]) and has_row(tally, ["Takings", "-$23.20"])
+    expect has_row(tally, [day.called, "Week so far {money(-2320 * (at + 1))}"])
+    expect player.rack() == rack_after_cueing
+    player.press("\r")
+  }
+
+  expect has_row(player.screen(), ["Total", "-$162.40"])
+  expect has_row(player.screen(), ["Earlier best", money(total)])
+  player.press("\r")
+  expect player.is_waiting_for("Monday of week 56", "$0.00") and player.rack() == rack_after_cueing
+}
+
+test "the rack that's kept is the one that Sunday's replay left" {
+  var player = Player.after_sunday()
+  player.press("r")
+  player.idle()
+  player.press("\r\r")
+  expect player.is_waiting_for("Monday of week 49", "$0.00") and player.rack() == rack_42
+}
+
+test "the kept rack outlasts quitting, and Monday's replay starts from it" {
+  _ = Player.after_sunday()
+  var player = Player.coming_back()
+  player.press("\r")
+  player = Player.coming_back()
+  expect player.is_waiting_for("Monday of week 49", "$0.00") and player.rack() == rack_after_cueing
+
+  player.press(" ")
+  player.press_at(:slot(0), " ")
+  player.wait_for_closing()
+  expect player.rack() == "C ABPKFRHGDQEJ.LNM...OI. ═"
+  player.press("r")
+  expect player.screen().contains("Monday, again") and player.rack() == rack_after_cueing
+}
+
+const rack_49 = "A L.H.EFQCBMI.NDRJ.O.KGP ═"
+
+test "a file's first week and a single night still have their number's rack" {
+  var first = Player.in_new_week(49), single = Player.before_opening(49), next = Player.new(48)
+  next.press_at(next.slot_of(:cherry_cola), " ")
+  next.wait_for_closing()
+  next.press("\r")
+  expect first.rack() == rack_49 and single.rack() == rack_49 and next.rack() == rack_49
+}
+
+test "a later week that was begun before racks were kept still has its number's rack" {
+  io.save("w", `{"week":49,"earlier_best":-15960,"days":[]}`)
+  var player = Player.coming_back()
+  expect player.is_waiting_for("Monday of week 49", "$0.00")
+  expect player.app.game.night == Game.new(49).night
+
+  player.idle()
+  player.press("r")
+  expect player.rack() == rack_49
 }
 
 test "the ledger gives each day its own takings and stars" {

@@ -97,12 +97,14 @@ pub fn Week.finish(edit self, day: Day, night: Night) {
   @shifts.push(Shift { takings: night.takings(), rack: night.jukebox.rack })
 }
 
-// The fresh week that follows this finished one.
+// The week that follows this finished one, with the rack as Sunday left it.
 pub fn Week.next(self) -> Week {
   proved require @shifts.size == days_in_week
   claim result.number == (@number + 7) % (1 << 32) and result.shifts.is_empty()
   claim result.earlier_best == max(@takings(), @earlier_best else @takings())
+  claim result.kept_rack == @shifts[6].rack
 
   best = if @earlier_best is some(earlier) { max(earlier, @takings()) } else { @takings() }
-  Week { number: @number +% days_in_week, earlier_best: best }
+  sunday = @shifts[Int(Day.sunday)]
+  Week { number: @number +% days_in_week, earlier_best: best, kept_rack: sunday.rack }
 }

@@ -89,13 +89,14 @@ test "from each day to the next, two favorites change and the hours move" (numbe
   }
 }
 
-test "the next week is numbered seven higher, and keeps the best total" {
+test "the next week is numbered seven higher, and keeps the best total and the rack" {
   (number, next) = each((42, 49), (4_294_967_290, 1))
   (earlier, best) = each((none, -15_960), (some(-16_000), -15_960), (some(500), 500))
   var week = Week { number: u32(number), earlier_best: earlier.map(total => Total(total)) }
   for _ in 0..7 { week.idle() }
   expect week.takings() == -15_960
-  expect week.next() == Week { number: u32(next), earlier_best: Total(best) }
+  kept_rack = Game.new(u32(number)).night.jukebox.rack
+  expect week.next() == Week { number: u32(next), earlier_best: Total(best), kept_rack }
 }
 
 test "a regular with a new favorite mostly asks for that one" {

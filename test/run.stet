@@ -70,7 +70,12 @@ fn leave_a_ledger(program: system.Setting) {
   })
 
   io.rename("elsewhere", "diner")
-  for (shown, keys) in [("THE END OF WEEK 42", "\rq"), ("Monday of week 49", "q")] {
+  kept_rack = "▐B▌▐C▌▐D▌▐E▌▐F▌▐G▌▐H▌▐I▌▐J▌▐K▌▐L▌▐M▌▐N▌▐O▌▐P▌▐Q▌▐R▌"
+  for (shown, keys) in [
+    ("THE END OF WEEK 42", "\rq"),
+    ("Monday of week 49", "q"),
+    (kept_rack, "q"),
+  ] {
     run_game("{program} --week diner/w", (terminal, edit screen) => {
       wait_for(terminal, edit screen, shown)
       terminal.add(keys.bytes)
