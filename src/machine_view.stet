@@ -25,7 +25,7 @@ const beat = 10
 // Tomorrow's favorites are marked from 11:00 pm.
 const preview_minute = 180
 
-// `tomorrow` has the next night's favorites, if this one is part of a week and isn't its last.
+// `tomorrow` has the next night's favorites, if this one is part of a week.
 pub fn draw(edit frame: Frame, night: Night, tomorrow: [Record]) {
   draw_turntable(edit frame, night)
   draw_rack(edit frame, night, tomorrow)

@@ -1,4 +1,5 @@
 // Where the player is in a week, and how far its file has fallen behind, if a save has failed.
+import ./customers { Roster }
 import ./game { Game, NightNumber }
 import ./night { Night }
 import ./records { Record }
@@ -49,10 +50,10 @@ pub spec fn Progress.opens_with(self, game: Game) -> Bool {
     and if @week.game_on(day) returns opening { identical(game, opening) }
 }
 
-// There are none on Sunday.
+// Sunday is followed by the next week's Monday, which has the usual regulars.
 pub fn Progress.tomorrows_favorites(self) -> List<Record> {
-  tomorrow = @today?.next() else return []
-  copy roster_on(@week.number, tomorrow).favorites[..]
+  roster = if @today?.next() is some(day) { roster_on(@week.number, day) } else { Roster.usual() }
+  copy roster.favorites[..]
 }
 
 // Whether today has a result, which its next closing would replace.

@@ -1136,6 +1136,36 @@ test "tomorrow's favorites are marked from 11:00 pm" {
   expect Set.of(player.app.game.night.roster.favorites).size == 6
 }
 
+// The letters of the filed records that have this mark.
+fn Player.marked_with(edit self, heart: Char) -> List<Char> {
+  rows = @screen().lines().map(line => line.char_list())
+  List
+    .filled_by(22, slot => 11 + 3 * slot)
+    .filter(column => rows[4][column] == heart)
+    .map(column => rows[5][column])
+}
+
+fn Player.check_mondays_hearts(edit self) {
+  (full, hollow) = (@marked_with('♥'), @marked_with('♡'))
+  monday = "CHMKJP".char_list()
+  expect monday.all(letter => full.has(letter) or hollow.has(letter))
+  expect not hollow.is_empty() and hollow.all(letter => monday.has(letter))
+}
+
+test "on Sunday, Monday's favorites are marked from 11:00 pm" {
+  var player = Player.before_sunday()
+  player.press(" ")
+  while player.app.game.night.ticks < 3 * 60 * 40 - 1 { player.app.game.tick() }
+  expect player.screen().contains("10:59 pm") and not player.screen().contains("♡")
+
+  player.wait(tick_length)
+  expect player.screen().contains("11:00 pm")
+  player.check_mondays_hearts()
+
+  player.wait_for_closing()
+  player.check_mondays_hearts()
+}
+
 // Looks every 97 ticks, and checks each night's hearts once the next night has shown its favorites.
 test "all week long, the screen says what's really so" {
   habits = each(Habits.all)
@@ -1164,11 +1194,17 @@ test "all week long, the screen says what's really so" {
     seen.push((tally, player.app.game.night))
 
     player.press("\r")
-    tomorrow = if day == :sunday { [] } else { copy player.app.game.night.roster.favorites[..] }
-    for (screen, night) in seen { screens.check_machine(screen, night, tomorrow) }
-  }
+    if day == :sunday {
+      expect has_row(player.screen(), ["Total", money(sum)])
+      player.press("\r")
+    }
 
-  expect has_row(player.screen(), ["Total", money(sum)])
+    tomorrow = player.app.game.night
+    expect tomorrow.jukebox.rack == seen.last()?.1.jukebox.rack
+    for (screen, night) in seen {
+      screens.check_machine(screen, night, tomorrow.roster.favorites)
+    }
+  }
 }
 
 test "the instructions explain cueing, and in a week the hollow heart, inside their card" {
