@@ -81,6 +81,7 @@ pub fn Progress.close_today(edit self, night: Night) {
 // Goes from a tally to the next day or the ledger, and from the ledger to the next week.
 pub fn Progress.move_on(edit self) {
   claim @today == Day.all.get(@week.shifts.size)
+  claim if old @today is none { @today == :monday }
   claim if old @today is none {
     @week == (old @week).next() and @unsaved.is_empty() == week_file.save returned _
   } else {
