@@ -19,3 +19,24 @@ Each of these is as README.md or NOTES.md says, but can cost a player something.
 ### Too small to call bugs
 - Alt-Shift-O does nothing, where NOTES.md would have it pause as Esc does. A terminal begins some function keys with the same two bytes.
 - After `ESC [ 23 $` (Shift-F11 in rxvt) or `ESC [ M` (F1 on a SCO console), a q that came 0.7 s later was lost.
+
+## 2027-01-07, second review, at 9e66a5e
+**No bug found.**
+
+I read the code, and ran the built program on a terminal, where the review above hadn't looked.
+- **Busy nights.** A script played 21 nights in real time from the screen alone, and kept its own books. It served the line in order, newest first or at random, with wrong songs among them. That took in two whole weeks and the Monday after each, one with a restart after every night. Every tip, tally, ledger and save agreed with its books, each rack carried over, and each ♡ was a favorite the next night.
+- **Time.** Each of those nights took 240.0 s. The clock also kept time under a held key, constant resizing and a slow terminal, and didn't jump after the process was stopped for 8 s.
+- **The disk.** A full disk, a quota, a limit on file size, a refused write or rename, and a failed sync. Each left a whole save or no new file, and said so. Syncs of 2 to 20 s, with keys or a signal during them, left a whole save too. I injected the errors and delays with strace, so real permissions are still untried.
+- **Older saves.** The build from before racks were kept (7336728) and this one open each day of three weeks with the same rack and regulars. The old build refuses a save with a kept rack, and leaves it untouched.
+- **Starting and ending.** Odd and repeated options, keys typed ahead, hand-edited saves, each control key, other kinds of terminal, `NO_COLOR`, signals, and a terminal that closes.
+
+### For the owner to decide
+These follow the three above, which are still open. Neither breaks a written rule, but each can cost a player a day.
+
+4. **A terminal that hangs spoils the day for good.** On Wednesday at 8:04 pm I stopped reading the game's output, as when a remote connection drops, and closed the terminal four minutes later. The night had run on unseen, and was saved at -$22.80. The next start was Thursday, so Wednesday couldn't be replayed. Closing the terminal at 8:04 would have lost only the attempt. Should the night stand still when it can't be drawn, as it does in a terminal that's too small?
+5. **A save that can be read but not written is taken up with no warning.** "Not saved" first shows at closing time, after the night has been played, and by item 1 that save can't be tried again. A new file that can't be made is refused at the start. Should this one be too?
+
+### Too small to call bugs
+- Ctrl-C waits for a save that's under way, where NOTES.md says "at once". With two syncs of 10 s it took 19 s, and the save was kept. SIGTERM or a hang-up during the first sync drops the save, and so the night that had just closed.
+- `--week w --night 42` with no terminal makes `w` and then fails, so the same command on a terminal is refused with status 2.
+- An arrow key whose Esc arrives 80 ms before the rest, as it might on a poor connection, pauses the night.
