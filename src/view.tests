@@ -1,3 +1,4 @@
+import file_details
 import io
 import system { FakeDisk }
 import ./arm { Dock }
@@ -1215,4 +1216,44 @@ test "the instructions explain cueing, and in a week the hollow heart, inside th
   expect screen.contains("to cue the record") and screen.contains("calls the cue off.")
   expect has_row(screen, ["♡", "tomorrow"]) == is_week and screen.contains("♡") == is_week
   expect screen.lines()[13..22].all(line => line.starts_with("│ ") and line.ends_with(" │"))
+}
+
+// Week 42, after this many idle days.
+fn idle_week(days: Size) -> Week {
+  shift = Shift { takings: -2280, rack: Game.new(42).night.jukebox.rack }
+  Week { number: 42, shifts: List.filled(days, shift) }
+}
+
+fn Player.on_ledger() -> Player {
+  week_file.create("w", idle_week(7))
+  Player.coming_back()
+}
+
+test "a save fails, and leaves alone a list that has taken the file's name" {
+  var player = Player.on_ledger()
+  is_link = each(false, true)
+  io.remove("w")
+  if is_link { file_details.make_symlink("list", "w") }
+  io.save("w", "milk and eggs")
+  player.wait(2s)
+  player.press("\r")
+  expect io.read_text("w") == "milk and eggs"
+  expect player.is_waiting_for("Monday of week 49", "$0.00")
+  expect player.screen().contains("Not saved")
+  if is_link { expect file_details.link_target("w") == "list".bytes }
+
+  player.press("q")
+  expect player.is_warned_of("the start of week 49")
+  player.press("n")
+  expect player.is_waiting_for("Monday of week 49", "$0.00")
+  expect io.read_text("w") == "milk and eggs"
+}
+
+test "a save replaces another game's, and makes a missing file again" {
+  var player = Player.on_ledger()
+  io.remove("w")
+  if each(false, true) { week_file.create("w", Week { number: 70 }) }
+  player.wait(2s)
+  player.press("\r")
+  expect week_file.load("w") == idle_week(7).next() and not player.screen().contains("Not saved")
 }
