@@ -13,6 +13,9 @@ import ./view { App }
 import ./week { Week }
 import ./week_file
 
+// Nothing else changes a file, so what's tested of these holds for the whole game.
+claim never uses files except [files.read, week_file.create, week_file.save]
+
 // Drive a jukebox's record arm through a busy night.
 data Options {
   night: NightNumber?,  // play night number N, and not one that's picked at random

@@ -1,4 +1,5 @@
 // These tests run the real main on a fake terminal. Time is simulated, so waiting takes no time.
+import file_details
 import sockets { FakeSignals }
 import system { FakeDisk, FakeEnv, FakeLog, FakeStdin, FakeStdout }
 import unix { FakeTerminal }
@@ -158,4 +159,74 @@ test "--night is refused with a file that exists" {
   changes = Fs.changes_tried
   Env.arguments = ["--week", "w", "--night", each("7", "42")]
   expect main() == 2 and Fs.changes_tried == changes
+}
+
+// What someone might do to w while a game has it.
+type Mishap =
+  | written(Text)
+  | cut(at: u16)
+  | byte_changed(at: u16, to: u8)
+  | padded_to_limit(is_over: Bool)
+  | saved_by_another_game(NightNumber)
+  | removed
+  | moved_behind_link
+  | made_dangling_link
+  | made_looped_link
+  | made_folder
+  | made_pipe
+
+fn Mishap.happen(self) {
+  if self is :removed | :made_dangling_link | :made_looped_link | :made_folder | :made_pipe {
+    io.remove("w")
+  }
+
+  match self {
+    :written(text) => rewrite(_ => copy text.bytes)
+    :cut(at) => rewrite(had => copy had.first_items(at))
+    :byte_changed(at, to) => rewrite(had => {
+      List.filled_by(had.size, i => if i == at % had.size { to } else { had[i] })
+    })
+    :padded_to_limit(is_over) => rewrite(had => {
+      concat([had, " ".repeat(max((1 << 20) + Int(is_over) - had.size, 0))])
+    })
+    :saved_by_another_game(number) =>
+      rewrite(_ => concat([`{"week":`, "{number}", `,"earlier_best":null,"days":[]}`]))
+    :removed => {}
+    :moved_behind_link => if io.exists("w") {
+      io.rename("w", "moved")
+      file_details.make_symlink("moved", "w")
+    }
+    :made_dangling_link => file_details.make_symlink("nowhere", "w")
+    :made_looped_link => file_details.make_symlink("w", "w")
+    :made_folder => io.make_folders("w")
+    :made_pipe => file_details.make_pipe("w", 0o600)
+  }
+}
+
+// Changes w, if it leads to a file.
+fn rewrite(change: fn([u8]) -> List<u8>) {
+  had = file_details.open_regular_file("w").read_all() catch _ { return }
+  io.save("w", change(had))
+}
+
+// The start is the judge here, so this can't share a mistake with the save.
+test "whatever becomes of the file, a save replaces it exactly if a start would take it up" (
+  earlier: List<Mishap>,
+  latest: Mishap,
+) {
+  run_as_written()
+  _ = save_monday()
+  for mishap in earlier.first_items(2) + [latest] { mishap.happen() }
+
+  Env.arguments = ["--week", "w"]
+  Stdin.after(1s, "q")
+  (files, names) = (copy Fs.files, io.list("."))
+  is_refused = io.exists("w") and main() == 1
+  if is_refused {
+    expect week_file.save("w", Week { number: 49 }) fails _
+    expect Fs.files == files and io.list(".") == names
+  } else {
+    week_file.save("w", Week { number: 49 })
+    expect week_file.load("w") == Week { number: 49 }
+  }
 }
