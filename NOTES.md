@@ -20,6 +20,7 @@ None.
 14. A week's file is always a whole save, and one that the game refuses is left untouched.
 15. When I go on from the ledger, Monday opens with every record exactly where Sunday left it.
 16. None of last week's takings count toward the new week's.
+17. A save never replaces something that the game would refuse to open.
 
 ## Other rules
 - The night runs from 8:00 to midnight, at a minute a second. It stops on the stroke, even in the middle of a song. Those still waiting tip nothing, and cost nothing.
@@ -52,7 +53,8 @@ None.
 - A replay starts from the rack that the day opened with. Until it closes, the earlier result stays saved, and still counts in the takings so far. A day can't be replayed once I've left its tally for the next day or quit.
 - The earlier best is the highest total of the file's finished weeks before this one, even if it's negative.
 - The file is saved when a week begins and at each closing time, before the tally shows, and at no other time. A new file is made before the terminal is taken over.
-- Of two games on one file, each plays its own week, and the last to save wins.
+- Of two games on one file, each plays its own week, and the last to save wins. One that meets the other's save waits for it to end.
+- A link that leads nowhere isn't a missing file. It's refused at the start, and a save to it fails.
 - Saves follow a working folder that's renamed, with no warning. They fail if a folder that FILE names is renamed, as in `--week diner/w`.
 - A file that can't be read or made, isn't a whole save or describes an impossible week is named on standard error, with status 1. A week is impossible if it has over seven days, a rack without each record exactly once, a day's takings outside -$24.00 to $204.00, which no play can pass, or a best outside seven times that. A pipe, a device or a file of over 1 MB isn't read as a save. `--night` with a file that exists is refused with status 2, whatever the file holds.
 - After a save fails, every screen says "Not saved" until one works. Meanwhile q asks wherever the game can be seen, and the question names what would be lost. Before opening, on the tally and on the ledger, y quits, and n, Esc, Space, Enter and p all just go back to that screen.

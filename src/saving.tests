@@ -107,3 +107,19 @@ test "two games that save at once leave a whole week" with scenarios {
     back.signal(:kill)
   })
 }
+
+test "on a slow disk, a save notices a list that's put in its file's place meanwhile"
+    with scenarios {
+  scenarios.run(main.main, autostart: false, () => {
+    write_file("w", finished_week())
+    game = start_game("--week w")
+    scenarios.set_disk_fault(:slow(10s))
+    game.type_text("\r")
+    wait(2s)
+    expect shows(game, "THE END OF WEEK 42")
+    write_file("w", "milk and eggs")
+    wait(5m)
+    expect shows(game, "Not saved") and read_file("w") == "milk and eggs"
+    game.signal(:kill)
+  })
+}

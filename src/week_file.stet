@@ -1,4 +1,5 @@
 // A week as it's kept in its file, which is JSON that names each record by its letter.
+import file_changes { Snapshot }
 import file_details
 import io
 import json { Json }
@@ -155,12 +156,25 @@ spec fn is_rack(saved: SavedRack, rack: Rack) -> Bool {
 pub proof fn reads_back(week: Week) { claim decode(encode(week)) == week }
 
 // A pipe is refused, since reading it could wait forever and it couldn't be saved to.
-pub fn load(file: Path) -> Week {
-  decode(file_details.open_regular_file(file).read_all(max_bytes))
-}
+fn contents_of(file: Path) -> List<u8> { file_details.open_regular_file(file).read_all(max_bytes) }
+
+pub fn load(file: Path) -> Week { decode(contents_of(file)) }
 
 // Fails if the name is taken, even by a file that has only just been made.
 pub fn create(file: Path, week: Week) { io.save_new(file, encode(week)) }
 
-// A kill or a power cut leaves the old save or the new one, whole.
-pub fn save(file: Path, week: Week) { io.save(file, encode(week)) }
+// Replaces a good save or makes a missing one, and fails for anything else. A kill or a power cut
+// leaves the old save or the new one, whole.
+pub fn save(file: Path, week: Week) {
+  loop {
+    seen = Snapshot { bytes: if io.exists(file) { contents_of(file) } else { none } }
+    if seen.bytes is some(contents) { _ = decode(contents) }
+    if try_replace(file, seen, encode(week)) { return }
+  }
+}
+
+// Returns false, and leaves the file alone, if it's no longer as it was seen.
+fn try_replace(file: Path, seen: Snapshot, contents: [u8]) -> Bool {
+  seen.replace_if_unchanged(file, contents) catch io.Error { reason: :changed, .. } { return false }
+  true
+}
