@@ -1002,14 +1002,20 @@ fn Player.is_warned_of(edit self, loss: Str) -> Bool {
   screen.contains(warning) and screen.contains("  {loss}  ") and not @session.has_quit()
 }
 
-test "a save fails while the folder is away, and the next one catches up" {
+// Is on the tally of a Monday that couldn't be saved, since diner had been renamed to elsewhere.
+fn Player.with_folder_away() -> Player {
   io.make_folders("diner")
   week_file.create("diner/w", Week { number: 42 })
   var player = Player.coming_back("diner/w")
   io.rename("diner", "elsewhere")
   player.idle()
+  expect player.screen().contains("Not saved") and not io.exists("diner")
+  player
+}
+
+test "a save fails while the folder is away, and the next one catches up" {
+  var player = Player.with_folder_away()
   tally = player.screen()
-  expect tally.contains("Not saved") and not io.exists("diner")
 
   player.press("q")
   expect player.is_warned_of("Monday")
@@ -1025,6 +1031,42 @@ test "a save fails while the folder is away, and the next one catches up" {
 
   player = Player.coming_back("diner/w")
   expect player.is_waiting_for("Wednesday", "-$45.60")
+}
+
+test "once the folder is back, the q or y that quits saves the day first" {
+  (first, columns, last) = each(
+    ("", 80, "q"),
+    ("", 79, "q"),
+    ("q", 80, "y"),
+    ("q", 79, "q"),
+    ("\r", 80, "Q"),
+    ("\r q", 80, "Y"),
+    ("r ", 79, "q"),
+  )
+
+  var player = Player.with_folder_away()
+  player.press(first)
+  io.rename("elsewhere", "diner")
+  player.session.resize((columns, 24))
+  player.press(last)
+  expect player.session.has_quit()
+
+  player = Player.coming_back("diner/w")
+  expect player.is_waiting_for("Tuesday", "-$22.80")
+}
+
+test "once the folder is back, q in the next night saves the last, and asks only about this one" {
+  var player = Player.with_folder_away()
+  player.press("\r ")
+  player.wait(10s)
+  io.rename("elsewhere", "diner")
+  before = player.app.game.night
+  player.press(each("q", "pq"))
+  expect player.is_asked() and not player.screen().contains("saved")
+  expect week_file.load("diner/w") == idle_week(1)
+
+  player.press(" ")
+  expect player.app.game.night == before and player.screen().contains("8:10 pm")
 }
 
 // Has saved these many days, and then the disk fills.
@@ -1247,6 +1289,12 @@ test "a save fails, and leaves alone a list that has taken the file's name" {
   player.press("n")
   expect player.is_waiting_for("Monday of week 49", "$0.00")
   expect io.read_text("w") == "milk and eggs"
+
+  io.remove("w")
+  player.press("q")
+  expect player.session.has_quit()
+  player = Player.coming_back()
+  expect player.is_waiting_for("Monday of week 49", "$0.00") and player.rack() == rack_42
 }
 
 test "a save replaces another game's, and makes a missing file again" {
