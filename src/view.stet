@@ -151,6 +151,11 @@ pub fn show(edit app: App) {
     }
   }
 
+  // Whichever way the player quits, a finished day is lost only if it can't be saved just then.
+  claim before ui.quit() {
+    if is_behind { week_file.save called }
+  }
+
   // That y does quit, and so does q where it doesn't ask.
   claim (ui.quit called)
     == if is_at_stake and not is_too_small returned true {
