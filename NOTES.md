@@ -21,6 +21,7 @@ None.
 15. When I go on from the ledger, Monday opens with every record exactly where Sunday left it.
 16. None of last week's takings count toward the new week's.
 17. A save never replaces something that the game would refuse to open.
+18. Quitting by q or y never loses a finished day that could be saved at that moment.
 
 ## Other rules
 - The night runs from 8:00 to midnight, at a minute a second. It stops on the stroke, even in the middle of a song. Those still waiting tip nothing, and cost nothing.
@@ -37,7 +38,7 @@ None.
 - A night's number, from 0 to 4,294,967,295, fixes the rack and the crowd's luck. Who asks for what also depends on how the night is played. Outside a week, Enter at closing goes on to the next number, and to 0 after the last.
 - Takings can be negative. The boss gives two stars from $8, three from $16, four from $23 and five from $28.
 - A record that several people are waiting for shows the earliest of their places in line.
-- From the key that opens the diner until closing time, in play or in a pause, q stops the night and asks "Quit, and lose this night?" The question leaves the rack and the arm in view, and names the keys that answer it. Before opening, on the closing tally and on the ledger, q quits at once, unless a save has failed.
+- From the key that opens the diner until closing time, in play or in a pause, q stops the night and asks "Quit, and lose this night?" The question leaves the rack and the arm in view, and names the keys that answer it. Before opening, on the closing tally and on the ledger, q quits at once, unless a save has failed and fails again.
 - At the question, y quits with status 0. Space, Enter or p carries on, and that Space doesn't work the gripper. n or Esc leaves the night paused, with the instructions showing. Every other key is ignored, even a second q. In every other way the question is a pause, and at any other time y and n do nothing.
 - Ctrl-C and signals end the program at once, even at the question.
 - Alt with a letter counts as Esc and then that letter, since a terminal sends the two alike. Function keys do nothing, though some are sent with a capital in them.
@@ -52,9 +53,10 @@ None.
 - From 11:00 pm and on the tally, a ♡ marks each filed record that has no ♥ and is a favorite tomorrow. That includes the favorite of a regular who has gone home. Sunday's tomorrow is the next week's Monday, which has the usual favorites.
 - A replay starts from the rack that the day opened with. Until it closes, the earlier result stays saved, and still counts in the takings so far. A day can't be replayed once I've left its tally for the next day or quit.
 - The earlier best is the highest total of the file's finished weeks before this one, even if it's negative.
-- The file is saved when a week begins and at each closing time, before the tally shows, and at no other time. A new file is made before the terminal is taken over.
+- The week is saved when it begins, at each closing time, before the tally shows, and when a failed save is tried again. A new file is made before the terminal is taken over.
+- Only a q that asks or quits, or a y that quits, tries a save again, and only while "Not saved" shows. A second q at the question doesn't, and nor do Ctrl-C and signals. A file that's removed or replaced after a good save isn't noticed until the next.
 - Of two games on one file, each plays its own week, and the last to save wins. One that meets the other's save waits for it to end.
 - A link that leads nowhere isn't a missing file. It's refused at the start, and a save to it fails.
 - Saves follow a working folder that's renamed, with no warning. They fail if a folder that FILE names is renamed, as in `--week diner/w`.
 - A file that can't be read or made, isn't a whole save or describes an impossible week is named on standard error, with status 1. A week is impossible if it has over seven days, a rack without each record exactly once, a day's takings outside -$24.00 to $204.00, which no play can pass, or a best outside seven times that. A pipe, a device or a file of over 1 MB isn't read as a save. `--night` with a file that exists is refused with status 2, whatever the file holds.
-- After a save fails, every screen says "Not saved" until one works. Meanwhile q asks wherever the game can be seen, and the question names what would be lost. Before opening, on the tally and on the ledger, y quits, and n, Esc, Space, Enter and p all just go back to that screen.
+- After a save fails, every screen says "Not saved" until one works. If q's own try fails too, it asks wherever the game can be seen, and the question names what would be lost. Before opening, on the tally and on the ledger, y quits, and n, Esc, Space, Enter and p all just go back to that screen.

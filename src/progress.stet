@@ -97,6 +97,19 @@ pub fn Progress.move_on(edit self) {
   if is_on_ledger { @save(:began) }
 }
 
+// Tries the save again, if it has failed. The week has only finished days, so a night in play isn't
+// saved.
+pub fn Progress.catch_up(edit self) {
+  claim @week == old @week and @today == old @today
+  claim (week_file.save called) == not (old @unsaved).is_empty()
+  claim every week_file.save(file, week) returned _ { file == @file and week == @week }
+  claim if week_file.save returned _ { @unsaved.is_empty() } else { identical(self, old self) }
+
+  if @unsaved.is_empty() { return }
+  week_file.save(@file, @week) catch _ { return }
+  @unsaved.clear()
+}
+
 // Each save writes the whole week, so one that works makes up for all that failed.
 fn Progress.save(edit self, event: Event) {
   week_file.save(@file, @week) catch _ {

@@ -67,10 +67,31 @@ fn App.is_on_ledger(self) -> Bool { @progress is some(progress) and progress.tod
 
 fn App.unsaved_text(self) -> Text? { week_view.unsaved_text(try @progress) }
 
-// There's no night to lose, so this asks only if a save has failed.
+// A save that has failed is tried again before the player quits, or is asked whether to.
+fn App.catch_up(edit self) {
+  if edit @progress is some(progress) {
+    progress.catch_up()
+    if progress.unsaved.is_empty() { @is_warning = false }
+  }
+}
+
+fn App.quit(edit self) {
+  @catch_up()
+  ui.quit()
+}
+
+fn App.ask_in_night(edit self) {
+  proved require @phase != :unopened
+
+  @catch_up()
+  @phase = :asking
+}
+
+// There's no night to lose, so this asks only if the week can't be saved.
 fn App.quit_between_nights(edit self) {
   proved require @phase == :unopened or @game.night.is_closed()
 
+  @catch_up()
   is_behind = @progress is some(progress) and not progress.unsaved.is_empty()
   if is_behind { @is_warning = true } else { ui.quit() }
 }
@@ -141,9 +162,8 @@ pub fn show(edit app: App) {
   // answers the question.
   spec is_in_night = has_night and old app.phase != :unopened
   spec is_behind = old app.progress is some(progress) and not progress.unsaved.is_empty()
-  spec is_at_stake = is_in_night or is_behind
   claim before ui.quit() {
-    if is_at_stake and not is_too_small returned true {
+    if is_at_stake(old app) and not is_too_small returned true {
       (if is_in_night { old app.phase == :asking } else { old app.is_warning })
         and any ui.is_pressed(key) returned true { key is :char('y' | 'Y') }
     } else {
@@ -158,7 +178,7 @@ pub fn show(edit app: App) {
 
   // That y does quit, and so does q where it doesn't ask.
   claim (ui.quit called)
-    == if is_at_stake and not is_too_small returned true {
+    == if is_at_stake(old app) and not is_too_small returned true {
       any ui.is_pressed(key) returned true { key is :char('y' | 'Y') }
     } else {
       any ui.is_pressed(key) returned true { key is :char('q' | 'Q') }
@@ -168,20 +188,22 @@ pub fn show(edit app: App) {
   claim if not old app.is_warning {
     app.is_warning
       == (is_behind
+        and not week_file.save returned _
         and not is_in_night
         and not is_too_small returned true
         and any ui.is_pressed(key) returned true { key is :char('q' | 'Q') })
   }
 
   claim if old app.is_warning {
-    (not app.is_warning) == any ui.is_pressed(key) returned true {
-      carries_on(key) or key is :escape | :char('n' | 'N')
-    }
+    (not app.is_warning)
+      == (week_file.save returned _ or any ui.is_pressed(key) returned true {
+        carries_on(key) or key is :escape | :char('n' | 'N')
+      })
   }
 
   claim if old app.is_warning or app.is_warning {
     identical(app.game, old app.game)
-      and identical(app.progress, old app.progress)
+      and (identical(app.progress, old app.progress) or ui.quit called)
       and app.phase == old app.phase
   }
 
@@ -229,14 +251,16 @@ pub fn show(edit app: App) {
     } else if leaves_ledger(old app, app) {
       after.week == before.week.next()
     } else {
-      after.week == before.week and after.unsaved == before.unsaved
+      after.week == before.week and (after.unsaved == before.unsaved or week_file.save returned _)
     }
     (none, none) => true
     else => false
   }
 
+  // The only other saves are those that try again, at a q that asks or quits or a y that quits.
   claim (week_file.save called)
-    == (app.progress is not none and (closes(old app, app) or leaves_ledger(old app, app)))
+    == (app.progress is not none and (closes(old app, app) or leaves_ledger(old app, app))
+      or is_behind and any ui.is_pressed(key) returned true { key is :char('q' | 'Q' | 'y' | 'Y') })
   claim every week_file.save(_, saved) returned _ { saved == app.progress?.week }
   claim if week_file.save called {
     app.progress is some(after) and after.unsaved.is_empty() == week_file.save returned _
@@ -267,16 +291,28 @@ pub fn show(edit app: App) {
 
   ui.with_size((columns, rows) => {
     // The night stands still while the player can't see all of it, and so does the question.
-    claim if columns < 80 or rows < 24 { identical(app, old app) }
+    claim if columns < 80 or rows < 24 {
+      identical(app.game, old app.game) and (identical(app, old app) or ui.quit called)
+    }
+
     claim (is_too_small returned true) == (columns < 80 or rows < 24)
 
-    if is_too_small(columns, rows) { return show_too_small(columns, rows, app) }
+    if is_too_small(columns, rows) { return show_too_small(columns, rows, edit app) }
 
     handle_events(edit app)
     ui.canvas(
       (edit screen) => stage.draw_centered(edit screen, (edit frame) => draw(edit frame, app))
     )
   })
+}
+
+// Quitting would lose a night or what still can't be saved, or the player has been warned of that.
+spec fn is_at_stake(before: App) -> Bool {
+  before.phase != :unopened and not before.game.night.is_closed()
+    or before.is_warning
+    or before.progress is some(progress)
+      and not progress.unsaved.is_empty()
+      and not week_file.save returned _
 }
 
 spec fn closes(before: App, after: App) -> Bool {
@@ -317,8 +353,8 @@ fn is_too_small(columns: Size, rows: Size) -> Bool {
 }
 
 // There's no room for the question here, so q doesn't ask it.
-fn show_too_small(columns: Size, rows: Size, app: App) {
-  if is_pressed(:char('q')) { ui.quit() }
+fn show_too_small(columns: Size, rows: Size, edit app: App) {
+  if is_pressed(:char('q')) { app.quit() }
   if app.unsaved_text() is some(loss) { ui.text("Not saved: {loss}.") }
   ui.text(
     "The jukebox needs a terminal of {stage.columns} by {stage.rows}, and this is {columns} by {rows}. Enlarge it, or press q to quit."
@@ -328,7 +364,7 @@ fn show_too_small(columns: Size, rows: Size, app: App) {
 fn handle_events(edit app: App) {
   if app.is_warning {
     if is_pressed(:char('y')) {
-      ui.quit()
+      app.quit()
     } else if is_any_pressed([:char('n'), :escape]) or is_told_to_play() {
       app.is_warning = false
     }
@@ -359,7 +395,7 @@ fn handle_events(edit app: App) {
     }
     :playing => {
       if is_pressed(:char('q')) {
-        app.phase = :asking
+        app.ask_in_night()
       } else if is_any_pressed([:char('p'), :escape]) {
         app.phase = :paused
       } else {
@@ -373,14 +409,14 @@ fn handle_events(edit app: App) {
     }
     :paused => {
       if is_pressed(:char('q')) {
-        app.phase = :asking
+        app.ask_in_night()
       } else if is_told_to_play() {
         app.phase = :playing
       }
     }
     :asking => {
       if is_pressed(:char('y')) {
-        ui.quit()
+        app.quit()
       } else if is_any_pressed([:char('n'), :escape]) {
         app.phase = :paused
       } else if is_told_to_play() {
