@@ -1305,3 +1305,30 @@ test "a save replaces another game's, and makes a missing file again" {
   player.press("\r")
   expect week_file.load("w") == idle_week(7).next() and not player.screen().contains("Not saved")
 }
+
+fn Player.is_on_ledger(edit self) -> Bool { @screen().contains("THE END OF WEEK 42") }
+
+test "a doubled Enter on Sunday's tally doesn't skip the ledger" {
+  var player = Player.before_sunday()
+  player.idle()
+  for time in [100ms, 400ms, 5s] {
+    player.press("\r")
+    player.wait(time)
+  }
+
+  expect player.is_on_ledger() and has_row(player.screen(), ["Total", "-$159.60"])
+  expect week_file.load("w") == idle_week(7)
+
+  player.press("\r")
+  expect player.is_waiting_for("Monday of week 49", "$0.00")
+}
+
+test "half a second after starting on the ledger, Enter is ignored and q quits" {
+  var player = Player.on_ledger()
+  player.wait(500ms)
+  player.press("\r")
+  expect player.is_on_ledger() and has_row(player.screen(), ["q quit"])
+
+  player.press("q")
+  expect player.session.has_quit() and week_file.load("w") == idle_week(7)
+}
