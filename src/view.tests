@@ -1332,3 +1332,45 @@ test "half a second after starting on the ledger, Enter is ignored and q quits" 
   player.press("q")
   expect player.session.has_quit() and week_file.load("w") == idle_week(7)
 }
+
+type LedgerStep = enter | ask | go_back | stray_key | resize(is_small: Bool) | wait(FewTicks)
+type FewTicks = Int where 0 <= it <= 60
+
+// This goes by what's on the screen, which the claims say nothing about. The disk is full, so that
+// q's question can take the ledger's place.
+test "however the ledger comes up, Enter is offered and works exactly once it has shown for 1 s" (
+  is_from_start: Bool,
+  steps: List<LedgerStep>,
+) {
+  var player = Player.with_full_disk(if is_from_start { 7 } else { 6 }), shown_for = 0s
+  if not is_from_start {
+    player.idle()
+    player.press("\r")
+  }
+
+  for step in steps.first_items(20) + [LedgerStep.wait(39), :enter, :wait(1), :enter] {
+    was_showing = player.is_on_ledger()
+    player.take_step(step)
+    has_moved_on = player.screen().contains("week 49")
+    expect has_moved_on == (step is :enter and was_showing and shown_for >= 1s)
+    if has_moved_on or player.session.has_quit() { return }
+
+    if step is :wait(ticks) { shown_for += tick_length * ticks }
+    if player.is_on_ledger() {
+      expect player.screen().contains("Enter") == (shown_for >= 1s)
+    } else {
+      shown_for = 0s
+    }
+  }
+}
+
+fn Player.take_step(edit self, step: LedgerStep) {
+  match step {
+    :enter => @press("\r")
+    :ask => @press("q")
+    :go_back => @press("n")
+    :stray_key => @press(" ")
+    :resize(is_small) => @session.resize(if is_small { (79, 24) } else { (100, 30) })
+    :wait(ticks) => @wait(tick_length * ticks)
+  }
+}
