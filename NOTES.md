@@ -52,6 +52,7 @@ None.
 - On each night after Monday, exactly two regulars have a new favorite, which nobody loved the night before. The six sets of hours are dealt out again, never just as they were. Both follow from the week's number and the day alone. The trucker, the nurse and the sailor don't change.
 - From 11:00 pm and on the tally, a ♡ marks each filed record that has no ♥ and is a favorite tomorrow. That includes the favorite of a regular who has gone home. Sunday's tomorrow is the next week's Monday, which has the usual favorites.
 - A replay starts from the rack that the day opened with. Until it closes, the earlier result stays saved, and still counts in the takings so far. A day can't be replayed once I've left its tally for the next day or quit.
+- The ledger's first second begins again whenever it comes back on the screen: after q's question, which Enter also answers, and after the terminal was too small.
 - The earlier best is the highest total of the file's finished weeks before this one, even if it's negative.
 - The week is saved when it begins, at each closing time, before the tally shows, and when a failed save is tried again. A new file is made before the terminal is taken over.
 - Only a q that asks or quits, or a y that quits, tries a save again, and only while "Not saved" shows. A second q at the question doesn't, and nor do Ctrl-C and signals. A file that's removed or replaced after a good save isn't noticed until the next.

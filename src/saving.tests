@@ -15,6 +15,13 @@ fn start_game(arguments: Str) -> HostProcess {
   game
 }
 
+// Starts on a finished week in w, and waits until Enter works.
+fn start_on_ledger() -> HostProcess {
+  game = start_game("--week w")
+  expect becomes_true(1s, () => shows(game, "Enter next week"))
+  game
+}
+
 // Week 42, after seven days that each took a dollar.
 fn finished_week() -> Text {
   slots =
@@ -42,7 +49,7 @@ test "whatever fails as the next week is saved, the file has the old week or the
     with scenarios {
   scenarios.run(main.main, autostart: false, () => {
     write_file("w", finished_week())
-    first = start_game("--week w")
+    first = start_on_ledger()
     simulate(() => {
       first.type_text("\r")
       wait(1s)
@@ -89,7 +96,7 @@ test "of two games that begin a week in one file at once, only one does" with sc
 test "two games that save at once leave a whole week" with scenarios {
   scenarios.run(main.main, autostart: false, () => {
     write_file("w", finished_week())
-    games = [start_game("--week w"), start_game("--week w")]
+    games = [start_on_ledger(), start_on_ledger()]
     simulate(only: [], () => {
       for game in games { game.type_text("\r") }
 
@@ -112,7 +119,7 @@ test "on a slow disk, a save notices a list that's put in its file's place meanw
     with scenarios {
   scenarios.run(main.main, autostart: false, () => {
     write_file("w", finished_week())
-    game = start_game("--week w")
+    game = start_on_ledger()
     scenarios.set_disk_fault(:slow(10s))
     game.type_text("\r")
     wait(2s)

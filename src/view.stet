@@ -11,7 +11,7 @@ import ./progress { Progress }
 import ./question_view
 import ./rules
 import ./stage { Ink }
-import ./ticks { tick_length }
+import ./ticks { tick_length, ticks_per_second }
 import ./week { Day, Shift, Week }
 import ./week_file
 import ./week_view
@@ -23,6 +23,9 @@ type Phase =
   | paused
   | asking  // paused, with the question of whether to quit on the screen
 
+// Enter also brings up the ledger, so a doubled press would skip it if it didn't wait this long.
+const ledger_delay = ticks_per_second
+
 pub type App {
   game: Game,
   phase: Phase = :unopened,
@@ -30,6 +33,8 @@ pub type App {
   progress: Progress? = none,
   // q has asked about a failed save, before opening, on the tally or on the ledger.
   is_warning: Bool = false,
+  // How long the ledger has shown since it last came up. It's counted only until Enter works.
+  ledger_ticks: Size = 0,
 }
   // A night of a week that has closed is that week's last finished day.
   claim if @progress is some(progress) and @game.night.ticks >= 4 * 60 * 40 {
@@ -44,17 +49,23 @@ pub type App {
       and @progress is some(progress)
       and not progress.unsaved.is_empty()
   }
+  // No time counts as the ledger's while another screen is showing.
+  claim if @ledger_ticks > 0 {
+    not @is_warning and @progress is some(progress) and progress.today is none
+  }
 
 pub fn App.new(number: NightNumber) -> App {
   claim result.phase == :unopened and rules.is_fresh(result.game.night)
-  claim result.progress is none and not result.is_warning
+  claim result.progress is none and not result.is_warning and result.ledger_ticks == 0
 
   App { game: Game.new(number) }
 }
 
 pub fn App.in_week(take progress: Progress) -> App {
   claim result.phase == :unopened and rules.is_fresh(result.game.night)
-  claim identical(result.progress, some(progress)) and not result.is_warning
+  claim identical(result.progress, some(progress))
+    and not result.is_warning
+    and result.ledger_ticks == 0
   claim progress.opens_with(result.game)
 
   game = progress.game()
@@ -64,6 +75,8 @@ pub fn App.in_week(take progress: Progress) -> App {
 fn App.today(self) -> Day? { try @progress?.today }
 
 fn App.is_on_ledger(self) -> Bool { @progress is some(progress) and progress.today is none }
+
+fn App.can_leave_ledger(self) -> Bool { @ledger_ticks >= ledger_delay }
 
 fn App.unsaved_text(self) -> Text? { week_view.unsaved_text(try @progress) }
 
@@ -93,7 +106,7 @@ fn App.quit_between_nights(edit self) {
 
   @catch_up()
   is_behind = @progress is some(progress) and not progress.unsaved.is_empty()
-  if is_behind { @is_warning = true } else { ui.quit() }
+  if is_behind { (@is_warning, @ledger_ticks) = (true, 0) } else { ui.quit() }
 }
 
 // Leaves a tally or the ledger for what follows it.
@@ -111,7 +124,7 @@ fn App.replay(edit self) {
   self = if @progress is some(progress) { App.in_week(progress) } else { App.new(@game.number) }
 }
 
-// This runs again after every key or timer, so the state changes only inside a handler.
+// This runs again after every key or timer, so a change that mustn't be repeated needs a handler.
 pub fn show(edit app: App) {
   spec was = old app.game.night
   spec has_night = not was.is_closed() and not (old app).is_on_ledger()
@@ -237,6 +250,15 @@ pub fn show(edit app: App) {
     any ui.is_pressed(key) returned true { key is :enter | :char('r' | 'R') }
   }
 
+  // The ledger can't be left until it has shown for a second of the timer's beats, with no break.
+  claim if leaves_ledger(old app, app) { old app.ledger_ticks >= 40 }
+  claim app.ledger_ticks
+    == if app.is_on_ledger() and not app.is_warning and not is_too_small returned true {
+      old app.ledger_ticks + Int(ui.every returned true)
+    } else {
+      0
+    }
+
   // The next night waits for the player, and nothing is carried over into its tally.
   claim if not has_night and app.game.night != was {
     app.phase == :unopened and rules.is_fresh(app.game.night)
@@ -292,7 +314,8 @@ pub fn show(edit app: App) {
   ui.with_size((columns, rows) => {
     // The night stands still while the player can't see all of it, and so does the question.
     claim if columns < 80 or rows < 24 {
-      identical(app.game, old app.game) and (identical(app, old app) or ui.quit called)
+      identical(app.game, old app.game)
+        and (identical(app, App { ..old app, ledger_ticks: 0 }) or ui.quit called)
     }
 
     claim (is_too_small returned true) == (columns < 80 or rows < 24)
@@ -354,6 +377,7 @@ fn is_too_small(columns: Size, rows: Size) -> Bool {
 
 // There's no room for the question here, so q doesn't ask it.
 fn show_too_small(columns: Size, rows: Size, edit app: App) {
+  app.ledger_ticks = 0
   if is_pressed(:char('q')) { app.quit() }
   if app.unsaved_text() is some(loss) { ui.text("Not saved: {loss}.") }
   ui.text(
@@ -372,13 +396,25 @@ fn handle_events(edit app: App) {
     return
   }
 
+  if app.is_on_ledger() {
+    if is_pressed(:char('q')) {
+      app.quit_between_nights()
+    } else if not app.can_leave_ledger() {
+      if ui.every("ledger", tick_length) { app.ledger_ticks += 1 }
+    } else if is_pressed(:enter) {
+      app.move_on()
+    }
+
+    return
+  }
+
   // Neither Enter nor r is used in play, so a late press can't dismiss the tally.
-  if app.is_on_ledger() or app.game.night.is_closed() {
+  if app.game.night.is_closed() {
     if is_pressed(:char('q')) {
       app.quit_between_nights()
     } else if is_pressed(:enter) {
       app.move_on()
-    } else if not app.is_on_ledger() and is_pressed(:char('r')) {
+    } else if is_pressed(:char('r')) {
       app.replay()
     }
 
@@ -460,7 +496,8 @@ fn draw(edit frame: Frame, app: App) {
 
     if app.is_on_ledger() {
       week_view.draw_ledger(edit frame, progress.week)
-      return put_keys(edit frame, "Enter next week (the rack is kept)   q quit")
+      next = if app.can_leave_ledger() { "Enter next week (the rack is kept)   " } else { "" }
+      return put_keys(edit frame, "{next}q quit")
     }
   }
 

@@ -852,9 +852,15 @@ fn Player.idle_to_ledger(edit self) {
   }
 }
 
+fn Player.leave_ledger(edit self) {
+  @wait(1s)
+  @press("\r")
+}
+
 test "Sunday is followed by the ledger, and that by a week with the same rack" {
   var player = Player.in_new_week()
   player.idle_to_ledger()
+  player.wait(1s)
   ledger = player.screen()
   for day in Day.all { expect has_row(ledger, [day.called, "★☆☆☆☆", "-$22.80"]) }
   expect has_row(ledger, ["Total", "-$159.60"]) and not ledger.contains("best")
@@ -867,6 +873,7 @@ test "Sunday is followed by the ledger, and that by a week with the same rack" {
   expect player.session.has_quit()
 
   player = Player.coming_back()
+  player.wait(1s)
   expect player.screen() == ledger
   player.press("\r")
   var back = Player.coming_back()
@@ -902,7 +909,8 @@ fn Player.after_sunday() -> Player {
 test "Sunday's turntable and gripper are kept week after week, and its takings aren't" {
   var player = Player.after_sunday()
   total = 6 * -2280 + player.app.game.night.takings()
-  player.press("\r\r")
+  player.press("\r")
+  player.leave_ledger()
   expect player.is_waiting_for("Monday of week 49", "$0.00") and player.rack() == rack_after_cueing
 
   for at, day in Day.all {
@@ -918,7 +926,7 @@ test "Sunday's turntable and gripper are kept week after week, and its takings a
 
   expect has_row(player.screen(), ["Total", "-$162.40"])
   expect has_row(player.screen(), ["Earlier best", money(total)])
-  player.press("\r")
+  player.leave_ledger()
   expect player.is_waiting_for("Monday of week 56", "$0.00") and player.rack() == rack_after_cueing
 }
 
@@ -926,14 +934,15 @@ test "the rack that's kept is the one that Sunday's replay left" {
   var player = Player.after_sunday()
   player.press("r")
   player.idle()
-  player.press("\r\r")
+  player.press("\r")
+  player.leave_ledger()
   expect player.is_waiting_for("Monday of week 49", "$0.00") and player.rack() == rack_42
 }
 
 test "the kept rack outlasts quitting, and Monday's replay starts from it" {
   _ = Player.after_sunday()
   var player = Player.coming_back()
-  player.press("\r")
+  player.leave_ledger()
   player = Player.coming_back()
   expect player.is_waiting_for("Monday of week 49", "$0.00") and player.rack() == rack_after_cueing
 
@@ -1078,16 +1087,17 @@ fn Player.with_full_disk(days: Size, number: NightNumber = 42) -> Player {
 }
 
 test "between nights, q asks what a failed save would lose, and only y quits" {
-  (keys, loss) = each(
-    ("", "Sunday"),
-    ("r", "Sunday"),
-    ("\r", "Sunday"),
-    ("\r\r", "Sunday in week 42 and the start of week 49"),
+  (keys, leaves_ledger, loss) = each(
+    ("", false, "Sunday"),
+    ("r", false, "Sunday"),
+    ("\r", false, "Sunday"),
+    ("\r", true, "Sunday in week 42 and the start of week 49"),
   )
 
   var player = Player.with_full_disk(6)
   player.idle()
   player.press(keys)
+  if leaves_ledger { player.leave_ledger() }
   before = player.screen()
   expect before.contains("Not saved")
 
@@ -1134,7 +1144,8 @@ test "the longest loss fits in the question" {
     player.press("\r")
   }
 
-  player.press("\rq")
+  player.leave_ledger()
+  player.press("q")
   expect player.is_warned_of(
     "Wednesday's replay in week 4294967288 to the start of week 4294967295"
   )
@@ -1239,7 +1250,7 @@ test "all week long, the screen says what's really so" {
     player.press("\r")
     if day == :sunday {
       expect has_row(player.screen(), ["Total", money(sum)])
-      player.press("\r")
+      player.leave_ledger()
     }
 
     tomorrow = player.app.game.night

@@ -63,6 +63,7 @@ fn leave_a_ledger(program: system.Setting) {
 
   run_game("{program} --week diner/w", (terminal, edit screen) => {
     wait_for(terminal, edit screen, "THE END OF WEEK 42")
+    wait_for(terminal, edit screen, "Enter next week")
     io.rename("diner", "elsewhere")
     terminal.add("\rq".bytes)
     wait_for(terminal, edit screen, "Quit, and lose what isn't saved?")
@@ -71,11 +72,7 @@ fn leave_a_ledger(program: system.Setting) {
 
   io.rename("elsewhere", "diner")
   kept_rack = "▐B▌▐C▌▐D▌▐E▌▐F▌▐G▌▐H▌▐I▌▐J▌▐K▌▐L▌▐M▌▐N▌▐O▌▐P▌▐Q▌▐R▌"
-  for (shown, keys) in [
-    ("THE END OF WEEK 42", "\rq"),
-    ("Monday of week 49", "q"),
-    (kept_rack, "q"),
-  ] {
+  for (shown, keys) in [("Enter next week", "\rq"), ("Monday of week 49", "q"), (kept_rack, "q")] {
     run_game("{program} --week diner/w", (terminal, edit screen) => {
       wait_for(terminal, edit screen, shown)
       terminal.add(keys.bytes)
