@@ -130,3 +130,17 @@ test "on a slow disk, a save notices a list that's put in its file's place meanw
     game.signal(:kill)
   })
 }
+
+test "a day that's abandoned with its terminal can be played at the next start" with scenarios {
+  scenarios.run(main.main, autostart: false, () => {
+    first = start_game("--week w --night 42")
+    first.type_text(" ")
+    wait(5m)
+    expect shows(first, "Paused")
+    first.signal(:hup)
+
+    second = start_game("--week w")
+    expect shows(second, "Monday of week 42") and shows(second, "Week so far $0.00")
+    second.signal(:kill)
+  })
+}

@@ -1385,3 +1385,48 @@ fn Player.take_step(edit self, step: LedgerStep) {
     :wait(ticks) => @wait(tick_length * ticks)
   }
 }
+
+fn Player.is_paused_at(edit self, minute: Int) -> Bool {
+  @screen().contains("Paused") and @app.game.night.ticks == minute * 40
+}
+
+test "a night that's left alone pauses after 30 seconds, and isn't saved" {
+  is_week = each(true, false)
+  var player = if is_week { Player.in_new_week() } else { Player.before_opening(42) }
+  player.press(" ")
+  player.wait(30s)
+  expect player.is_paused_at(30)
+
+  player.session.advance(5m)
+  player.wait(1s)
+  expect player.is_paused_at(30)
+  player.press(" ")
+  expect player.screen().contains("8:30 pm") and player.screen().contains("Silence 18.0s")
+  expect not player.app.game.night.jukebox.is_armed
+
+  player.wait(31s)
+  expect player.is_paused_at(60)
+  if is_week { expect week_file.load("w") == idle_week(0) }
+}
+
+test "a key that brakes starts the 30 seconds again, and a stray key doesn't" {
+  var player = Player.new(42)
+  for key in ["s", "x"] {
+    player.wait(20s)
+    player.press(key)
+  }
+
+  player.wait(20s)
+  expect player.is_paused_at(50)
+}
+
+test "a night closes if its 30 seconds end on the stroke of midnight or later" {
+  (last_key, closes) = each((215 * 40, true), (210 * 40, true), (210 * 40 - 1, false))
+  var player = Player.in_new_week()
+  player.press(" ")
+  while player.app.game.night.ticks < last_key { player.app.game.tick() }
+  player.press("s")
+  player.wait(31s)
+  expect player.screen().contains(if closes { "CLOSING TIME" } else { "Paused" })
+  expect week_file.load("w") == idle_week(Int(closes))
+}
