@@ -35,7 +35,12 @@ pub type App {
   is_warning: Bool = false,
   // How long the ledger has shown since it last came up. It's counted only until Enter works.
   ledger_ticks: Size = 0,
+  // How long the night has run since the player last worked the machine, opened or carried on.
+  ticks_alone: Size = 0,
 }
+  // A night never runs for more than 30 seconds without the player.
+  claim @ticks_alone <= 30 * 40
+  claim if @phase == :playing and @game.night.ticks < 4 * 60 * 40 { @ticks_alone < 30 * 40 }
   // A night of a week that has closed is that week's last finished day.
   claim if @progress is some(progress) and @game.night.ticks >= 4 * 60 * 40 {
     progress.today is some(day)
@@ -91,6 +96,12 @@ fn App.catch_up(edit self) {
 fn App.quit(edit self) {
   @catch_up()
   ui.quit()
+}
+
+fn App.carry_on(edit self) {
+  proved require not @is_on_ledger() and not @is_warning
+
+  (@phase, @ticks_alone) = (:playing, 0)
 }
 
 fn App.ask_in_night(edit self) {
@@ -244,6 +255,19 @@ pub fn show(edit app: App) {
   claim if has_night {
     app.game.night.ticks == was.ticks + Int(ui.every returned true)
   }
+
+  // Each tick of play is time alone. Only working the machine or carrying on starts the count
+  // again.
+  claim if has_night and old app.phase == :playing {
+    app.ticks_alone - (app.game.night.ticks - was.ticks)
+      == if any ui.is_pressed(key) returned true { works_motor(key) or works_gripper(key) } {
+        0
+      } else {
+        old app.ticks_alone
+      }
+  }
+
+  claim if old app.phase != :playing and app.phase == :playing { app.ticks_alone == 0 }
 
   // Only Enter or r dismisses the tally or the ledger.
   claim if not has_night and app.game.night != was {
@@ -426,7 +450,7 @@ fn handle_events(edit app: App) {
       if is_pressed(:char('q')) {
         app.quit_between_nights()
       } else if is_told_to_play() {
-        app.phase = :playing
+        app.carry_on()
       }
     }
     :playing => {
@@ -435,20 +459,11 @@ fn handle_events(edit app: App) {
       } else if is_any_pressed([:char('p'), :escape]) {
         app.phase = :paused
       } else {
-        play(edit app.game)
-
-        // The save comes before the tally is drawn, so a day that was seen to close is kept.
-        if app.game.night.is_closed() and edit app.progress is some(progress) {
-          progress.close_today(app.game.night)
-        }
+        play(edit app)
       }
     }
     :paused => {
-      if is_pressed(:char('q')) {
-        app.ask_in_night()
-      } else if is_told_to_play() {
-        app.phase = :playing
-      }
+      if is_pressed(:char('q')) { app.ask_in_night() } else if is_told_to_play() { app.carry_on() }
     }
     :asking => {
       if is_pressed(:char('y')) {
@@ -456,7 +471,7 @@ fn handle_events(edit app: App) {
       } else if is_any_pressed([:char('n'), :escape]) {
         app.phase = :paused
       } else if is_told_to_play() {
-        app.phase = :playing
+        app.carry_on()
       }
     }
   }
@@ -464,16 +479,40 @@ fn handle_events(edit app: App) {
 
 fn is_told_to_play() -> Bool { is_any_pressed([:enter, :char(' '), :char('p')]) }
 
-fn play(edit game: Game) {
+fn play(edit app: App) {
+  proved require app.phase == :playing and not app.game.night.is_closed()
+
+  if work_machine(edit app.game.night) { app.ticks_alone = 0 }
+  if not ui.every("tick", tick_length) { return }
+
+  app.game.tick()
+  app.ticks_alone += 1
+
+  // The save comes before the tally is drawn, so a day that was seen to close is kept.
+  if app.game.night.is_closed() and edit app.progress is some(progress) {
+    progress.close_today(app.game.night)
+  }
+}
+
+// Returns whether one of the machine's keys was pressed, even if a jam kept it from acting.
+fn work_machine(edit night: Night) -> Bool {
   // Each press reaches the machine, and nothing else works it.
   claim (Night.drive called) == any ui.is_pressed(key) returned true { works_motor(key) }
   claim (Night.use_gripper called) == any ui.is_pressed(key) returned true { works_gripper(key) }
 
-  if is_any_pressed([:left, :char('a')]) { game.night.drive(:left) }
-  if is_any_pressed([:right, :char('d')]) { game.night.drive(:right) }
-  if is_any_pressed([:down, :char('s')]) { game.night.drive(:brake) }
-  if is_any_pressed([:up, :char('w'), :char(' ')]) { game.night.use_gripper() }
-  if ui.every("tick", tick_length) { game.tick() }
+  if is_any_pressed([:left, :char('a')]) {
+    night.drive(:left)
+  } else if is_any_pressed([:right, :char('d')]) {
+    night.drive(:right)
+  } else if is_any_pressed([:down, :char('s')]) {
+    night.drive(:brake)
+  } else if is_any_pressed([:up, :char('w'), :char(' ')]) {
+    night.use_gripper()
+  } else {
+    return false
+  }
+
+  true
 }
 
 // A small letter stands for its capital too, so that Caps Lock makes no difference.
