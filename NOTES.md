@@ -22,6 +22,7 @@ None.
 16. None of last week's takings count toward the new week's.
 17. A save never replaces something that the game would refuse to open.
 18. Quitting by q or y never loses a finished day that could be saved at that moment.
+19. A night never runs for more than 30 seconds without me.
 
 ## Other rules
 - The night runs from 8:00 to midnight, at a minute a second. It stops on the stroke, even in the middle of a song. Those still waiting tip nothing, and cost nothing.
@@ -43,6 +44,7 @@ None.
 - Ctrl-C and signals end the program at once, even at the question.
 - Alt with a letter counts as Esc and then that letter, since a terminal sends the two alike. Function keys do nothing, though some are sent with a capital in them.
 - The night stands still while the terminal is too small. There q quits at once, and no other key answers the question, which is still up when the terminal is large enough again.
+- The 30 seconds without a key are the night's own, so they stand still with it. Enlarging a terminal that was too small doesn't start them again, and nor does a key that's pressed there.
 - The instructions explain cueing, and in a week the ♡.
 - Without `--week`, nothing is saved.
 

@@ -80,11 +80,12 @@ test "it says so if there's no terminal" {
   expect main() == 1 and Log.lines.any(line => line.contains("can't use the terminal"))
 }
 
-test "a night that's left to itself ends in a tally of silence" {
+test "a night of nothing but braking ends in a tally of silence" {
   set_time_limit(120s)
   run_as_written()
   Env.arguments = ["--night", "4294967295"]
   Stdin.after(1s, " ")
+  for press in 1..12 { Stdin.after(20s * press, "s") }
   Stdin.after(5m, "\r")
   Stdin.after(6m, "q")
   expect main() == 0

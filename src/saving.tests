@@ -35,7 +35,12 @@ test "a day is kept if the game is killed on its tally, with no key pressed" wit
   scenarios.run(main.main, autostart: false, () => {
     first = start_game("--week w --night 42")
     first.type_text(" ")
-    wait(241s)
+    for _ in 0..11 {
+      wait(20s)
+      first.type_text("s")
+    }
+
+    wait(21s)
     expect shows(first, "CLOSING TIME, MONDAY")
     first.signal(:kill)
 

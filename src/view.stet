@@ -26,6 +26,9 @@ type Phase =
 // Enter also brings up the ledger, so a doubled press would skip it if it didn't wait this long.
 const ledger_delay = ticks_per_second
 
+// The game can't tell whether anyone is watching, so it pauses when it has been left this long.
+const longest_alone = 30 * ticks_per_second
+
 pub type App {
   game: Game,
   phase: Phase = :unopened,
@@ -143,7 +146,8 @@ pub fn show(edit app: App) {
 
   // A pause or the question leaves the night and the crowd's luck exactly as they were, from the
   // key that stops play to the key that carries on.
-  claim if has_night and (old app.phase != :playing or app.phase != :playing) {
+  claim if has_night
+      and (old app.phase != :playing or app.phase != :playing and not is_left_alone(app)) {
     identical(app.game, old app.game)
   }
 
@@ -156,10 +160,11 @@ pub fn show(edit app: App) {
     (app.phase == :playing) == any ui.is_pressed(key) returned true { carries_on(key) }
   }
 
-  // During play, p or Esc always pauses, and nothing else does.
+  // During play, p or Esc always pauses, and so do 30 seconds alone. Nothing else does.
   claim if has_night and old app.phase == :playing {
     (app.phase == :paused)
-      == any ui.is_pressed(key) returned true { key is :escape | :char('p' | 'P') }
+      == (is_left_alone(app)
+        or any ui.is_pressed(key) returned true { key is :escape | :char('p' | 'P') })
   }
 
   // In play or in a pause, q always asks if there's room to, and nothing else does.
@@ -362,6 +367,10 @@ spec fn is_at_stake(before: App) -> Bool {
       and not week_file.save returned _
 }
 
+spec fn is_left_alone(app: App) -> Bool {
+  app.ticks_alone == 30 * 40 and not app.game.night.is_closed()
+}
+
 spec fn closes(before: App, after: App) -> Bool {
   not before.game.night.is_closed() and after.game.night.is_closed()
 }
@@ -488,9 +497,11 @@ fn play(edit app: App) {
   app.game.tick()
   app.ticks_alone += 1
 
-  // The save comes before the tally is drawn, so a day that was seen to close is kept.
-  if app.game.night.is_closed() and edit app.progress is some(progress) {
-    progress.close_today(app.game.night)
+  if app.game.night.is_closed() {
+    // The save comes before the tally is drawn, so a day that was seen to close is kept.
+    if edit app.progress is some(progress) { progress.close_today(app.game.night) }
+  } else if app.ticks_alone >= longest_alone {
+    app.phase = :paused
   }
 }
 

@@ -1430,3 +1430,27 @@ test "a night closes if its 30 seconds end on the stroke of midnight or later" {
   expect player.screen().contains(if closes { "CLOSING TIME" } else { "Paused" })
   expect week_file.load("w") == idle_week(Int(closes))
 }
+
+test "each of the machine's keys starts the 30 seconds again, even in a jam" {
+  var player = Player.new(42)
+  player.press(left)
+  player.wait(1s)
+  expect player.screen().contains("CLANG!")
+  player.press(each("a", "D", "s", "W", " ", left, right, down, up))
+  player.wait(31s)
+  expect player.is_paused_at(31)
+}
+
+test "carrying on starts the 30 seconds again, and a terminal that's too small only holds them" {
+  (keys, minute) = each(("pp", 35), ("q\r", 35), ("qn ", 35), ("", 30))
+  var player = Player.new(42)
+  player.wait(5s)
+  player.press(keys)
+  player.wait(5s)
+  player.session.resize((79, 24))
+  player.press("s")
+  player.wait(5s)
+  player.session.resize((80, 24))
+  player.wait(31s)
+  expect player.is_paused_at(minute)
+}
