@@ -154,6 +154,43 @@ test "a file that can't be read or made is named" {
   expect Fs.files == before and not Fs.is_folder("nowhere") and Stdout.out.is_empty()
 }
 
+// It's not laid out as the game would write it, so a start that wrote it afresh would show.
+fn save_two_days_in_diner() -> Text {
+  shifts = List.filled(2, Shift { takings: 700, rack: Rack.in_order() })
+  io.make_folders("diner")
+  week_file.create("diner/w", Week { number: 42, shifts })
+  saved = io.read_text("diner/w").replace("\n", "")
+  io.save("diner/w", saved)
+  saved
+}
+
+test "a good save that can't be saved to is named and left alone" {
+  run_as_written()
+  saved = save_two_days_in_diner()
+  if each(true, false) {
+    file_details.chmod("diner", 0o555)
+  } else {
+    file_details.chmod("diner/w", 0o444)
+  }
+
+  before = io.list("diner")
+  Env.arguments = ["--week", "diner/w"]
+  Stdin.after(1s, "q")
+  expect main() == 1 and Log.lines.any(line => line.contains("diner/w"))
+  expect io.read_text("diner/w") == saved and io.list("diner") == before and Stdout.out.is_empty()
+}
+
+test "a start that isn't refused leaves the save's bytes and permissions, and no other file" {
+  run_as_written()
+  saved = save_two_days_in_diner()
+  file_details.chmod("diner/w", 0o640)
+  Env.arguments = ["--week", "diner/w"]
+  Stdin.after(1s, "q")
+  expect main() == 0 and Stdout.out.contains("Wednesday of week 42")
+  expect io.read_text("diner/w") == saved and io.list_names("diner") == ["w"]
+  expect file_details.metadata("diner/w", follow: false)?.mode == 0o640
+}
+
 test "--night is refused with a file that exists" {
   run_as_written()
   Fs.files["w"] = copy each(save_monday(), "hello").bytes
