@@ -247,7 +247,21 @@ fn rewrite(change: fn([u8]) -> List<u8>) {
   io.save("w", change(had))
 }
 
-// The start is the judge here, so this can't share a mistake with the save.
+// What might keep a save from being written, though the file can be read.
+type Obstacle = nothing | read_only_file | read_only_folder | full_disk | limit_on_size | bad_disk
+
+fn Obstacle.arise(self) {
+  match self {
+    :nothing => {}
+    :read_only_file => file_details.chmod("w", 0o444) catch _ {}  // A link may lead nowhere.
+    :read_only_folder => file_details.chmod(".", 0o555)
+    :full_disk => Fs.free_bytes = 0
+    :limit_on_size => Fs.max_file_size = 10
+    :bad_disk => Fs.syncs_before_failure = 0
+  }
+}
+
+// The start and the save judge each other here, so neither can be the stricter.
 test "whatever becomes of the file, a save replaces it exactly if a start would take it up" (
   earlier: List<Mishap>,
   latest: Mishap,
@@ -255,6 +269,7 @@ test "whatever becomes of the file, a save replaces it exactly if a start would 
   run_as_written()
   _ = save_monday()
   for mishap in earlier.first_items(2) + [latest] { mishap.happen() }
+  if io.exists("w") { each(Obstacle.all).arise() }
 
   Env.arguments = ["--week", "w"]
   Stdin.after(1s, "q")
@@ -264,6 +279,7 @@ test "whatever becomes of the file, a save replaces it exactly if a start would 
     expect week_file.save("w", Week { number: 49 }) fails _
     expect Fs.files == files and io.list(".") == names
   } else {
+    expect Fs.files == files
     week_file.save("w", Week { number: 49 })
     expect week_file.load("w") == Week { number: 49 }
   }
