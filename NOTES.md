@@ -61,5 +61,6 @@ None.
 - Of two games on one file, each plays its own week, and the last to save wins. One that meets the other's save waits for it to end.
 - A link that leads nowhere isn't a missing file. It's refused at the start, and a save to it fails.
 - Saves follow a working folder that's renamed, with no warning. They fail if a folder that FILE names is renamed, as in `--week diner/w`.
-- A file that can't be read or made, isn't a whole save or describes an impossible week is named on standard error, with status 1. A week is impossible if it has over seven days, a rack without each record exactly once, a day's takings outside -$24.00 to $204.00, which no play can pass, or a best outside seven times that. A pipe, a device or a file of over 1 MB isn't read as a save. `--night` with a file that exists is refused with status 2, whatever the file holds.
+- A start finds out whether FILE can be saved to by saving its own bytes back. So it's also refused on a full or failing disk, and a start that isn't refused changes its modification time and parts it from any hard link, as every save does.
+- A file that can't be read, made or saved to, isn't a whole save or describes an impossible week is named on standard error, with status 1. A week is impossible if it has over seven days, a rack without each record exactly once, a day's takings outside -$24.00 to $204.00, which no play can pass, or a best outside seven times that. A pipe, a device or a file of over 1 MB isn't read as a save. `--night` with a file that exists is refused with status 2, whatever the file holds.
 - After a save fails, every screen says "Not saved" until one works. If q's own try fails too, it asks wherever the game can be seen, and the question names what would be lost. Before opening, on the tally and on the ledger, y quits, and n, Esc, Space, Enter and p all just go back to that screen.

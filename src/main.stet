@@ -14,7 +14,12 @@ import ./week { Week }
 import ./week_file
 
 // Nothing else changes a file, so what's tested of these holds for the whole game.
-claim never uses files except [files.read, week_file.create, week_file.save]
+claim never uses files except [
+  files.read,
+  week_file.create,
+  week_file.save,
+  week_file.check_can_save,
+]
 
 // Drive a jukebox's record arm through a busy night.
 data Options {
@@ -56,6 +61,7 @@ type WeekHasBegun {}
 fn open_week(file: Path, options: Options) -> Progress {
   if io.exists(file) {
     if options.night is not none { fail WeekHasBegun {} }
+    week_file.check_can_save(file)
     return Progress.new(file, week_file.load(file))
   }
 

@@ -149,3 +149,29 @@ test "a day that's abandoned with its terminal can be played at the next start" 
     second.signal(:kill)
   })
 }
+
+test "a game that starts while another saves is taken up, and doesn't undo that save"
+    with scenarios {
+  scenarios.run(main.main, autostart: false, () => {
+    write_file("w", finished_week())
+    first = start_on_ledger()
+    second = simulate(only: [], () => {
+      starting = start_command("--week w", has_terminal: true)
+      first.type_text("\r")
+      expect becomes_true(1m, () => shows(first, "Monday of week 49") and shows(starting, "q quit"))
+      starting
+    })
+
+    expect not shows(first, "Not saved") and scenarios.holds(read_file("w"), `"week": 49`)
+    for game in [first, second] { game.signal(:kill) }
+  })
+}
+
+test "whatever fails as a game starts, its file keeps its bytes" with scenarios {
+  scenarios.run(main.main, autostart: false, () => {
+    write_file("w", finished_week())
+    simulate(() => start_game("--week w").signal(:kill))
+    expect read_file("w") == finished_week()
+    start_on_ledger().signal(:kill)
+  })
+}

@@ -167,10 +167,24 @@ pub fn create(file: Path, week: Week) { io.save_new(file, encode(week)) }
 // leaves the old save or the new one, whole.
 pub fn save(file: Path, week: Week) {
   loop {
-    seen = Snapshot { bytes: if io.exists(file) { contents_of(file) } else { none } }
-    if seen.bytes is some(contents) { _ = decode(contents) }
+    seen = Snapshot { bytes: if io.exists(file) { good_save_in(file) } else { none } }
     if try_replace(file, seen, encode(week)) { return }
   }
+}
+
+// Fails unless the file is a good save that can be saved to. Only a save can tell that, so this
+// writes the same bytes back.
+pub fn check_can_save(file: Path) {
+  loop {
+    contents = good_save_in(file)
+    if try_replace(file, Snapshot { bytes: contents }, contents) { return }
+  }
+}
+
+fn good_save_in(file: Path) -> List<u8> {
+  contents = contents_of(file)
+  _ = decode(contents)
+  contents
 }
 
 // Returns false, and leaves the file alone, if it's no longer as it was seen.
