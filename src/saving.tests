@@ -175,3 +175,17 @@ test "whatever fails as a game starts, its file keeps its bytes" with scenarios 
     start_on_ledger().signal(:kill)
   })
 }
+
+test "on a slow disk, a start keeps and takes up a save that's made meanwhile" with scenarios {
+  scenarios.run(main.main, autostart: false, () => {
+    write_file("w", finished_week())
+    scenarios.set_disk_fault(:slow(10s))
+    game = start_game("--week w")
+    expect not shows(game, "q quit")
+    newer = `{"week":70,"earlier_best":null,"days":[]}`
+    write_file("w", newer)
+    wait(5m)
+    expect shows(game, "Monday of week 70") and read_file("w") == newer
+    game.signal(:kill)
+  })
+}
