@@ -48,6 +48,15 @@ test "Esc pauses even if another key comes right behind it" {
   expect Stdout.out.contains("Paused") and not Stdout.out.contains("SILENCE!")
 }
 
+test "Alt with a letter pauses as Esc does, except for Alt-Shift-O" {
+  run_as_written()
+  letter = each("oABCDEFGHIJKLMNORSTUVWXYZ".char_list())  // P and Q would leave the pause.
+  Stdin.after(1s, " ")
+  Stdin.after(1100ms, "\x1b{letter}")
+  Stdin.after(3s, "\x03")
+  expect main() == 130 and Stdout.out.contains("Paused") == (letter != 'O')
+}
+
 test "F1, F2 and F4 aren't taken for P, Q and S" {
   run_as_written()
   Env.arguments = ["--night", "42"]
@@ -95,7 +104,12 @@ test "a night of nothing but braking ends in a tally of silence" {
 
 test "a night's number has to be in range" {
   Env.arguments = ["--night", each("-1", "4294967296", "friday")]
-  expect main() == 2 and Terminal.mode is :normal
+  expect main() == 2 and Terminal.mode is :normal and Fs.changes_tried == 0
+}
+
+test "--week has to name a file" {
+  Env.arguments = ["--week"]
+  expect main() == 2 and Fs.changes_tried == 0
 }
 
 test "a new week is saved before it's opened, under its number or a random one" {
@@ -283,4 +297,29 @@ test "whatever becomes of the file, a save replaces it exactly if a start would 
     week_file.save("w", Week { number: 49 })
     expect week_file.load("w") == Week { number: 49 }
   }
+}
+
+test "a new week's file has just these 75 bytes" {
+  run_as_written()
+  Env.arguments = ["--week", "w", "--night", "42"]
+  Stdin.after(1s, "q")
+  expect main() == 0 and io.read("w").size == 75
+  expect io.read_text("w").split('\n').list() == [
+    `{`,
+    `  "week": 42,`,
+    `  "earlier_best": null,`,
+    `  "kept_rack": null,`,
+    `  "days": []`,
+    `}`,
+  ]
+}
+
+test "a link that leads nowhere isn't taken for a missing file" {
+  run_as_written()
+  is_numbered = each(true, false)
+  file_details.make_symlink("nowhere", "w")
+  Env.arguments = if is_numbered { ["--week", "w", "--night", "42"] } else { ["--week", "w"] }
+  expect main() == if is_numbered { 2 } else { 1 }
+  expect Log.lines.any(line => line.contains(if is_numbered { "w exists" } else { "use w:" }))
+  expect file_details.link_target("w") == "nowhere".bytes and io.list_names(".") == ["w"]
 }

@@ -189,3 +189,18 @@ test "on a slow disk, a start keeps and takes up a save that's made meanwhile" w
     game.signal(:kill)
   })
 }
+
+test "on a slow disk, Ctrl-C waits for a save that's under way" with scenarios {
+  scenarios.run(main.main, autostart: false, () => {
+    write_file("w", finished_week())
+    game = start_on_ledger()
+    scenarios.set_disk_fault(:slow(10s))
+    game.type_text("\r")
+    wait(1s)
+    game.type_text("\x03")
+    wait(5s)
+    expect game.exit_code() is none
+    wait(5m)
+    expect game.exit_code() == 130 and scenarios.holds(read_file("w"), `"week": 49`)
+  })
+}

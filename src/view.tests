@@ -1451,6 +1451,84 @@ test "carrying on starts the 30 seconds again, and a terminal that's too small o
   player.press("s")
   player.wait(5s)
   player.session.resize((80, 24))
+  expect player.screen().contains("8:10 pm")
+
   player.wait(31s)
   expect player.is_paused_at(minute)
+}
+
+test "a night of one wrong song and then silence makes the boss buy a radio" {
+  var player = Player.new(42)
+  player.press_at(player.slot_of(:blue_plate), " ")
+  player.press_at(:turntable, " ")
+  expect player.screen().contains("B is cued, but nobody has asked for it!")
+
+  player.wait_for_song_to_end()
+  for minute in 32..closing_minute by 20 {
+    while player.app.game.night.minute() < minute { player.app.game.tick() }
+    player.press("s")
+  }
+
+  player.wait_for_closing()
+  tally = player.screen()
+  expect has_row(tally, ["Tips", "$0.00", "★☆☆☆☆"])
+  expect has_row(tally, ["Silence", "218.0s", "I'm buying a radio."])
+  expect has_row(tally, ["Wrong songs  1"]) and has_row(tally, ["Takings", "-$22.30"])
+}
+
+test "a jam lasts a second and a half, and a key that's pressed in it is forgotten" {
+  var player = Player.new(42)
+  player.press("a")
+  while not player.screen().contains("CLANG!") { player.wait(tick_length) }
+  player.press("d")
+  player.wait(1500ms - tick_length)
+  expect player.screen().contains("CLANG!")
+
+  player.wait(tick_length)
+  expect not player.screen().contains("CLANG!")
+
+  player.wait(2s)
+  expect player.app.game.night.jukebox.arm.parked_at() == :turntable
+}
+
+test "the ledger's second starts again after a terminal that was too small" {
+  var player = Player.on_ledger()
+  player.wait(2s)
+  player.session.resize((79, 24))
+  expect not player.is_on_ledger()
+  player.session.resize((80, 24))
+  expect player.is_on_ledger()
+
+  player.wait(500ms)
+  player.press("\r")
+  expect player.is_on_ledger()
+
+  player.wait(2s)
+  player.press("\r")
+  expect player.is_waiting_for("Monday of week 49", "$0.00")
+}
+
+test "with Caps Lock on, the ledger can be quit, and so can a week whose start isn't saved" {
+  io.make_folders("diner")
+  week_file.create("diner/w", idle_week(7))
+  var player = Player.coming_back("diner/w")
+  player.press("Q")
+  expect player.session.has_quit()
+
+  player = Player.coming_back("diner/w")
+  io.rename("diner", "elsewhere")
+  player.leave_ledger()
+  for answer in ["N", "P"] {
+    player.press("Q")
+    expect player.is_warned_of("the start of week 49")
+    player.press(answer)
+    expect player.is_waiting_for("Monday of week 49", "$0.00")
+  }
+
+  player.press("Q")
+  player.session.resize((79, 24))
+  expect player.screen().contains("Not saved: the start of week 49.")
+  player.session.resize((80, 24))
+  player.press("Y")
+  expect player.session.has_quit() and week_file.load("elsewhere/w") == idle_week(7)
 }
