@@ -7,6 +7,10 @@ const card = Area { left: 18, top: 13, width: 44, height: 9 }
 // This one has room to say what isn't saved.
 const large_card = Area { left: 0, top: 12, width: stage.columns, height: 11 }
 
+// Both cards are centered on the stage, and have their answers in the same columns.
+const keys_column = 22
+const effect_column = 43
+
 const night_answers = [
   ("y", "Quit"),
   ("Space, Enter or p", "Carry on"),
@@ -41,7 +45,7 @@ fn draw_with_loss(edit frame: Frame, question: Str, lead: Str, loss: Str, answer
 
 fn put_answers(edit frame: Frame, top: Int, answers: [(Str, Str)]) {
   for row, (keys, effect) in answers {
-    frame.put(card.left + 4, top + row, keys, Ink.gold.bold())
-    frame.put(card.left + 25, top + row, effect, Ink.plain.style())
+    frame.put(keys_column, top + row, keys, Ink.gold.bold())
+    frame.put(effect_column, top + row, effect, Ink.plain.style())
   }
 }

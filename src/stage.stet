@@ -57,3 +57,24 @@ pub fn Area.outline(self, edit frame: Frame, ink: Ink, title: Str = "") {
   frame.put(@left, @top + @height - 1, "╰{line}╯", ink.style())
   if not title.is_empty() { frame.put(@left + 2, @top, " {title} ", Ink.plain.bold()) }
 }
+
+// How far an area's entries are from each of its sides.
+const margin = 3
+
+// Writes a label at the left of one of the area's rows, and its value at the right.
+pub fn Area.put_entry(
+  self,
+  edit frame: Frame,
+  row: Int,
+  label: Str,
+  value: Str,
+  ink: Ink = :plain,
+) {
+  frame.put(@left + margin, @top + row, label, Ink.plain.style())
+  frame.put(@left + @width - margin - value.char_count(), @top + row, value, ink.bold())
+}
+
+// Draws the line that parts a list of entries from their total.
+pub fn Area.put_divider(self, edit frame: Frame, row: Int) {
+  frame.put(@left + margin, @top + row, "─".repeat(@width - 2 * margin), Ink.dark.style())
+}

@@ -15,6 +15,7 @@ import ./ticks { tick_length, ticks_per_second }
 import ./week { Day, Shift, Week }
 import ./week_file
 import ./week_view
+import ./wording
 
 // Where the player is in a night. Once the night has closed, its tally shows whatever the phase.
 type Phase =
@@ -86,7 +87,7 @@ fn App.is_on_ledger(self) -> Bool { @progress is some(progress) and progress.tod
 
 fn App.can_leave_ledger(self) -> Bool { @ledger_ticks >= ledger_delay }
 
-fn App.unsaved_text(self) -> Text? { week_view.unsaved_text(try @progress) }
+fn App.unsaved_text(self) -> Text? { wording.unsaved_text(try @progress) }
 
 // A save that has failed is tried again before the player quits, or is asked whether to.
 fn App.catch_up(edit self) {

@@ -1,8 +1,7 @@
 // Draws what a week adds to the screen: the day and the takings so far, and the ledger at its end.
-// It also words what isn't saved.
 import extra/tui { Frame }
-import ./closing_view { put_entry, stars_for }
-import ./progress { Milestone, Progress }
+import ./progress { Progress }
+import ./rating { rating_for }
 import ./stage { Area, Ink }
 import ./week { Day, Week }
 import ./wording { money }
@@ -25,32 +24,14 @@ pub fn draw_ledger(edit frame: Frame, week: Week) {
   stage.put_centered(edit frame, 1, " THE END OF WEEK {week.number} ", Ink.gold.block())
   ledger.outline(edit frame, :gold, "The ledger")
   for at, shift in week.shifts {
-    put_entry(edit frame, ledger, 2 + at, Day.all[at].called, money(shift.takings))
-    frame.put(ledger.left + 20, ledger.top + 2 + at, stars_for(shift.takings), Ink.gold.bold())
+    ledger.put_entry(edit frame, 2 + at, Day.all[at].called, money(shift.takings))
+    stars = rating_for(shift.takings).stars
+    frame.put(ledger.left + 20, ledger.top + 2 + at, stars, Ink.gold.bold())
   }
 
-  frame.put(ledger.left + 3, ledger.top + 9, "─".repeat(ledger.width - 6), Ink.dark.style())
-  put_entry(edit frame, ledger, 10, "Total", money(week.takings()), :gold)
+  ledger.put_divider(edit frame, 9)
+  ledger.put_entry(edit frame, 10, "Total", money(week.takings()), :gold)
   if week.earlier_best is some(best) {
-    put_entry(edit frame, ledger, 12, "Earlier best", money(best))
-  }
-}
-
-// What quitting now would lose, as in "Monday to Wednesday", or none if it's all saved.
-pub fn unsaved_text(progress: Progress) -> Text? {
-  match progress.unsaved.map(lost => name_of(lost, progress.week)) {
-    [] => none
-    [only] => only
-    [first, second] => "{first} and {second}"
-    [first, .., last] => "{first} to {last}"
-  }
-}
-
-fn name_of(milestone: Milestone, current: Week) -> Text {
-  in_week = if milestone.week == current.number { "" } else { " in week {milestone.week}" }
-  match milestone.event {
-    :began => "the start of week {milestone.week}"
-    :closed(day) => "{day.called}{in_week}"
-    :replayed(day) => "{day.called}'s replay{in_week}"
+    ledger.put_entry(edit frame, 12, "Earlier best", money(best))
   }
 }

@@ -1,5 +1,7 @@
-// How amounts and times are written on the screen.
+// How amounts, times and what isn't saved are written on the screen.
+import ./progress { Milestone, Progress }
 import ./ticks { ticks_per_second }
+import ./week { Week }
 
 const opening_hour = 8
 
@@ -23,3 +25,22 @@ pub fn time_of_night(minute: Int) -> Text {
 }
 
 expect time_of_night(5) == "8:05" and time_of_night(240) == "12:00"
+
+// What quitting now would lose, as in "Monday to Wednesday", or none if it's all saved.
+pub fn unsaved_text(progress: Progress) -> Text? {
+  match progress.unsaved.map(lost => name_of(lost, progress.week)) {
+    [] => none
+    [only] => only
+    [first, second] => "{first} and {second}"
+    [first, .., last] => "{first} to {last}"
+  }
+}
+
+fn name_of(milestone: Milestone, current: Week) -> Text {
+  in_week = if milestone.week == current.number { "" } else { " in week {milestone.week}" }
+  match milestone.event {
+    :began => "the start of week {milestone.week}"
+    :closed(day) => "{day.called}{in_week}"
+    :replayed(day) => "{day.called}'s replay{in_week}"
+  }
+}
