@@ -14,12 +14,7 @@ import ./week { Week }
 import ./week_file
 
 // Nothing else changes a file, so what's tested of these holds for the whole game.
-claim never uses files except [
-  files.read,
-  week_file.create,
-  week_file.save,
-  week_file.check_can_save,
-]
+claim never uses files except [files.read, week_file.create, week_file.save, week_file.write_back]
 
 // Drive a jukebox's record arm through a busy night.
 data Options {
@@ -55,13 +50,17 @@ fn first_number(options: Options) -> NightNumber {
   options.night else u32(Random.below(random_nights))
 }
 
-type WeekHasBegun {}
+data WeekHasBegun {}
 
 // Takes up the week in the file, or begins one if there's no such file.
 fn open_week(file: Path, options: Options) -> Progress {
   if io.exists(file) {
     if options.night is not none { fail WeekHasBegun {} }
-    week_file.check_can_save(file)
+
+    // A file that can't be saved to is refused now, and not after a night has been played.
+    week_file.write_back(file)
+
+    // That can be slow, and the file may have had a newer save since, so it's read again.
     return Progress.new(file, week_file.load(file))
   }
 
@@ -79,8 +78,8 @@ fn main() -> u8 {
         WeekHasBegun(_) =>
           io.report(2, "jukebox: {file} exists, and --night is only for a new week")
         io.Error(reason) => io.report(1, "jukebox: can't use {file}: {reason.reason}")
-        json.Error(reason) => io.report(1, "jukebox: {file} isn't a good save: {reason}")
-        week_file.Impossible(reason) => io.report(1, "jukebox: {file} isn't a good save: {reason}")
+        json.Error(_) | week_file.Impossible(_) =>
+          io.report(1, "jukebox: {file} isn't a good save: {e}")
       }
     })
   }

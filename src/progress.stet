@@ -59,6 +59,9 @@ pub fn Progress.tomorrows_favorites(self) -> List<Record> {
 // Whether today has a result, which its next closing would replace.
 pub fn Progress.has_closed_today(self) -> Bool { @today != @week.first_unfinished_day() }
 
+// Whether something has happened that the file doesn't hold.
+pub fn Progress.is_behind(self) -> Bool { not @unsaved.is_empty() }
+
 pub fn Progress.close_today(edit self, night: Night) {
   proved require night.is_closed() and @today is not none
   claim @today == old @today and @week == Week { ..old @week, shifts: @week.shifts }
@@ -75,7 +78,7 @@ pub fn Progress.close_today(edit self, night: Night) {
   day = @today else panic("no night is played on the ledger")
   event: Event = if @has_closed_today() { :replayed(day) } else { :closed(day) }
   @week.finish(day, night)
-  @save(event)
+  @save_after(event)
 }
 
 // Goes from a tally to the next day or the ledger, and from the ledger to the next week.
@@ -94,30 +97,28 @@ pub fn Progress.move_on(edit self) {
   is_on_ledger = @today is none
   if is_on_ledger { @week = @week.next() }
   @today = @week.first_unfinished_day()
-  if is_on_ledger { @save(:began) }
+  if is_on_ledger { @save_after(:began) }
 }
 
-// Tries the save again, if it has failed. The week has only finished days, so a night in play isn't
-// saved.
+// Lists the event as unsaved, where it stays only if the save fails.
+fn Progress.save_after(edit self, event: Event) {
+  // Whoever loses a day loses its replays with it, so those needn't be listed.
+  is_listed = event is :replayed(_) and @is_behind()
+  if not is_listed { @unsaved.push(Milestone { week: @week.number, event }) }
+  @catch_up()
+}
+
+// Saves the week if its file is behind. Each save writes the whole week, so one that works makes up
+// for all that failed. The week has only finished days, so a night in play isn't saved.
 pub fn Progress.catch_up(edit self) {
   claim @week == old @week and @today == old @today
   claim (week_file.save called) == not (old @unsaved).is_empty()
   claim every week_file.save(file, week) returned _ { file == @file and week == @week }
   claim if week_file.save returned _ { @unsaved.is_empty() } else { identical(self, old self) }
 
-  if @unsaved.is_empty() { return }
+  if not @is_behind() { return }
+
+  // The screen says "Not saved", whatever the cause.
   week_file.save(@file, @week) catch _ { return }
-  @unsaved.clear()
-}
-
-// Each save writes the whole week, so one that works makes up for all that failed.
-fn Progress.save(edit self, event: Event) {
-  week_file.save(@file, @week) catch _ {
-    // Whoever loses a day loses its replays with it, so those needn't be listed.
-    is_listed = event is :replayed(_) and not @unsaved.is_empty()
-    if not is_listed { @unsaved.push(Milestone { week: @week.number, event }) }
-    return
-  }
-
   @unsaved.clear()
 }

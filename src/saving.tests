@@ -177,10 +177,13 @@ test "whatever fails as a game starts, its file keeps its bytes" with scenarios 
 }
 
 test "on a slow disk, a start keeps and takes up a save that's made meanwhile" with scenarios {
+  // That's before the start's own bytes take the file's name, or after.
+  delay = each(0s, 14s)
   scenarios.run(main.main, autostart: false, () => {
     write_file("w", finished_week())
     scenarios.set_disk_fault(:slow(10s))
     game = start_game("--week w")
+    wait(delay)
     expect not shows(game, "q quit")
     newer = `{"week":70,"earlier_best":null,"days":[]}`
     write_file("w", newer)

@@ -93,7 +93,7 @@ fn App.unsaved_text(self) -> Text? { wording.unsaved_text(try @progress) }
 fn App.catch_up(edit self) {
   if edit @progress is some(progress) {
     progress.catch_up()
-    if progress.unsaved.is_empty() { @is_warning = false }
+    if not progress.is_behind() { @is_warning = false }
   }
 }
 
@@ -120,7 +120,7 @@ fn App.quit_between_nights(edit self) {
   proved require @phase == :unopened or @game.night.is_closed()
 
   @catch_up()
-  is_behind = @progress is some(progress) and not progress.unsaved.is_empty()
+  is_behind = @progress is some(progress) and progress.is_behind()
   if is_behind { (@is_warning, @ledger_ticks) = (true, 0) } else { ui.quit() }
 }
 

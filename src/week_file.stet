@@ -166,19 +166,19 @@ pub fn create(file: Path, week: Week) { io.save_new(file, encode(week)) }
 // Replaces a good save or makes a missing one, and fails for anything else. A kill or a power cut
 // leaves the old save or the new one, whole.
 pub fn save(file: Path, week: Week) {
-  loop {
+  replace_as_planned(file, () => {
     seen = Snapshot { bytes: if io.exists(file) { good_save_in(file) } else { none } }
-    if try_replace(file, seen, encode(week)) { return }
-  }
+    Plan { seen, contents: encode(week).into_bytes() }
+  })
 }
 
-// Fails unless the file is a good save that can be saved to. Only a save can tell that, so this
-// writes the same bytes back.
-pub fn check_can_save(file: Path) {
-  loop {
+// Saves a good save's own bytes over it, and fails for anything else. Only a save can tell whether
+// a file can be saved to.
+pub fn write_back(file: Path) {
+  replace_as_planned(file, () => {
     contents = good_save_in(file)
-    if try_replace(file, Snapshot { bytes: contents }, contents) { return }
-  }
+    Plan { seen: Snapshot { bytes: contents }, contents }
+  })
 }
 
 fn good_save_in(file: Path) -> List<u8> {
@@ -187,8 +187,15 @@ fn good_save_in(file: Path) -> List<u8> {
   contents
 }
 
-// Returns false, and leaves the file alone, if it's no longer as it was seen.
-fn try_replace(file: Path, seen: Snapshot, contents: [u8]) -> Bool {
-  seen.replace_if_unchanged(file, contents) catch io.Error { reason: :changed, .. } { return false }
-  true
+// What a file was seen to hold, and what to put in its place.
+data Plan { seen: Snapshot, contents: List<u8> }
+
+// This goes round again only if something else, such as another game, has changed the file since
+// `make_plan` read it. What's there now may not be a good save, so it has to be read afresh.
+fn replace_as_planned<E>(file: Path, make_plan: fn() -> Plan fails E) {
+  loop {
+    Plan { seen, contents } = make_plan()
+    seen.replace_if_unchanged(file, contents) catch io.Error { reason: :changed, .. } { continue }
+    return
+  }
 }

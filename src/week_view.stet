@@ -10,7 +10,7 @@ const status_row = 2
 const ledger = Area { left: 18, top: 4, width: 44, height: 15 }
 
 pub fn draw_status(edit frame: Frame, progress: Progress) {
-  if not progress.unsaved.is_empty() {
+  if progress.is_behind() {
     stage.put_centered(edit frame, status_row, " Not saved ", Ink.red.block())
   }
 
