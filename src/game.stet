@@ -42,6 +42,13 @@ pub fn Game.new(number: NightNumber) -> Game {
   Game { number, night: Night.new(stock, Roster.usual()), rng }
 }
 
+// A night with this rack and these regulars, and with the crowd's luck of night `number`.
+pub fn Game.with_rack(number: NightNumber, take rack: Rack, roster: Roster) -> Game {
+  // That night's own rack is shuffled only to be thrown away. The shuffle draws on the same random
+  // numbers as the crowd, so skipping it would change the crowd's luck.
+  Game { ..Game.new(number), night: Night.new(rack, roster) }
+}
+
 pub fn Game.tick(edit self) {
   claim never panics
   claim if old @night.is_closed() {

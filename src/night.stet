@@ -58,11 +58,6 @@ pub type Night {
   claim every method except [drive, use_gripper] { rules.waits_for_orders(old self, self) }
 
 pub fn Night.new(take rack: Rack, roster: Roster) -> Night {
-  // A night begins with a clean tally, an empty line and a whole song.
-  claim result.ticks == 0 and result.silent_ticks == 0 and result.wrong_songs == 0
-  claim result.requests.waiting.is_empty() and result.requests.served.is_empty()
-  claim result.jukebox.song_left == rack.turntable.seconds * ticks_per_second
-
   claim result.jukebox.rack == rack and result.roster == roster and rules.is_fresh(result)
 
   Night { jukebox: Jukebox.new(rack), roster, requests: Requests.new() }

@@ -35,7 +35,8 @@ pub fn Rack.of(take slots: List<Record?>, gripper: Record?, turntable: Record) -
     rack.slots == slots and rack.gripper == gripper and rack.turntable == turntable
   }
 
-  prove every record: Record { Record.all[Int(record)] == record }
+  // Rack's claim counts with `count_of`, which only claims can call. The code below has to use
+  // `count`, and the prover needs to be shown that the two agree.
   prove every record: Record {
     slots.count(held => held == some(record)) == slots.count_of(record)
   } by {
@@ -50,6 +51,7 @@ pub fn Rack.of(take slots: List<Record?>, gripper: Record?, turntable: Record) -
   if slots.size == slot_count and has_each_once { Rack { slots, gripper, turntable } } else { none }
 }
 
+// This is a lemma of its own because it takes induction over the slots.
 proof fn counts_agree(slots: [Record?], record: Record) {
   claim slots.count(held => held == some(record)) == slots.count_of(record)
 }

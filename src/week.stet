@@ -81,9 +81,7 @@ pub fn Week.game_on(self, day: Day) -> Game {
     @shifts[Int(day) - 1].rack
   }
 
-  var game = Game.new(@number +% u32(Int(day)))
-  game.night = Night.new(rack, roster_on(@number, day))
-  game
+  Game.with_rack(@number +% u32(Int(day)), rack, roster_on(@number, day))
 }
 
 // Enters the night as the first unfinished day, or as a replay that replaces the last finished one.
