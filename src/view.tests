@@ -226,7 +226,8 @@ test "all night long, the screen says what's really so" {
 
 fn Player.at_closing(number: NightNumber = 1) -> Player {
   var player = Player.new(number)
-  autopilot.play_until(edit player.app.game, closing_minute, :thoughtful, thinking_ticks: 40)
+  autopilot.play_until(edit player.app.game, closing_minute - 1, :thoughtful, thinking_ticks: 40)
+  player.wait_for_closing()
   player
 }
 
@@ -249,7 +250,8 @@ test "closing time shows the tally, and every record where it was left" {
 test "the closing tally is right however the night was played" (number: NightNumber) {
   var player = Player.new(), erratic = Erratic.new(each(Habits.all), number)
   player.app.game = Game.new(number)
-  while not player.app.game.night.is_closed() { erratic.play_tick(edit player.app.game) }
+  while player.app.game.night.ticks < 4 * 60 * 40 - 1 { erratic.play_tick(edit player.app.game) }
+  player.wait_for_closing()
   screens.check_closing_tally(player.screen(), player.app.game.night)
   screens.check_machine(player.screen(), player.app.game.night)
 }
@@ -268,7 +270,7 @@ test "a night with three wrong songs is fined for each, and leaves a full line w
     player.wait(1s)
   }
 
-  while not player.app.game.night.is_closed() { player.app.game.tick() }
+  player.wait_for_closing()
   screen = player.screen()
   expect screen.contains("│  Tips                           $1.00  ││  ★☆☆☆☆  ")
   expect screen.contains("│  Silence      192.0s          -$19.20  │")
@@ -558,7 +560,7 @@ fn Player.in_scene(scene: Scene) -> Player {
     :opening | :play => {}
     :pause => player.press("p")
     :question => player.press("q")
-    :tally => while not player.app.game.night.is_closed() { player.app.game.tick() }
+    :tally => player.wait_for_closing()
     :too_small => player.session.resize((79, 24))
   }
 
@@ -566,12 +568,18 @@ fn Player.in_scene(scene: Scene) -> Player {
 }
 
 // What has come of some keys in a scene, a moment after they're pressed.
-fn outcome(scene: Scene, keys: Str) -> (Bool, Phase, Night, Text) {
+fn outcome(scene: Scene, keys: Str) -> (Bool, Screen, Bool, Night, Text) {
   var player = Player.in_scene(scene)
   player.press(keys)
   player.wait(100ms)
   screen = player.screen()
-  (player.session.has_quit(), player.app.phase, player.app.game.night, screen)
+  (
+    player.session.has_quit(),
+    player.app.screen,
+    player.app.is_asking,
+    player.app.game.night,
+    screen,
+  )
 }
 
 test "on every screen, each capital does just what its small letter does" {
