@@ -20,16 +20,21 @@ const down = "\x1b[B"
 const up = "\x1b[A"
 const escape = "\x1b"
 
+// The night closes on the tick after this one.
+const last_tick = 4 * 60 * 40 - 1
+
 const question = "Quit, and lose this night?"
 
 // Runs the view with no terminal.
 type Player { app: App, session: ui.Session }
 
-fn Player.before_opening(number: NightNumber = 1) -> Player {
-  var player = Player { app: App.new(number), session: ui.Session.new((80, 24)) }
+fn Player.starting(take app: App) -> Player {
+  var player = Player { app, session: ui.Session.new((80, 24)) }
   _ = player.screen()
   player
 }
+
+fn Player.before_opening(number: NightNumber = 1) -> Player { Player.starting(App.new(number)) }
 
 fn Player.new(number: NightNumber = 1) -> Player {
   var player = Player.before_opening(number)
@@ -55,9 +60,26 @@ fn Player.wait(edit self, time: Duration) {
   }
 }
 
-fn Player.press_at(edit self, dock: Dock, keys: Str) {
+// Moves the night on without the view, since drawing each tick is slow. That isn't time alone.
+fn Player.skip(edit self, ticks: Int) {
+  require @app.game.night.ticks + ticks <= last_tick  // Only the view can close a night.
+
+  for _ in 0..ticks { @app.game.tick() }
+}
+
+fn Player.skip_to(edit self, tick: Int) { @skip(tick - @app.game.night.ticks) }
+
+// Lets an autopilot play one tick, also without the view.
+fn Player.hand_tick_to(edit self, edit erratic: Erratic) { erratic.play_tick(edit @app.game) }
+
+// Drives until the marker is at the dock.
+fn Player.drive_toward(edit self, dock: Dock) {
   @press(if dock.position() < @app.game.night.jukebox.arm.position { left } else { right })
   while @app.game.night.jukebox.arm.landing() != dock { @wait(tick_length) }
+}
+
+fn Player.press_at(edit self, dock: Dock, keys: Str) {
+  @drive_toward(dock)
   @press(keys)
   @wait(1500ms)
 }
@@ -114,8 +136,7 @@ test "playing the second request first pays its tip, and lowers the first one's"
   expect has_row(player.screen(), ["1 Duke", " H ", "Hubcap Hop", "$1.00"])
   expect has_row(player.screen(), ["2 Mabel", " C ", "Cherry Cola Kiss", "$1.00"])
 
-  player.press_at(player.slot_of(:cherry_cola), " ")
-  player.press_at(:turntable, " ")
+  player.fetch_and_play(:cherry_cola)
   player.wait(2s)
   expect has_row(player.screen(), ["♪ Cherry Cola Kiss", "Mabel tips $1.00"])
   expect has_row(player.screen(), ["Tips $1.00", "Wrong songs 0"])
@@ -130,9 +151,13 @@ fn Player.with_cue(number: NightNumber = 1) -> Player {
   player
 }
 
-fn Player.cue_for_mabel(edit self) {
-  @press_at(@slot_of(:cherry_cola), " ")
+fn Player.fetch_and_play(edit self, record: Record) {
+  @press_at(@slot_of(record), " ")
   @press_at(:turntable, " ")
+}
+
+fn Player.cue_for_mabel(edit self) {
+  @fetch_and_play(:cherry_cola)
   expect @screen().contains("C is cued, and plays when this song ends.")
 }
 
@@ -162,8 +187,7 @@ test "driving or braking calls off a cue, even if the arm stays at the turntable
 
 test "a wrong song is warned of, and then counted" {
   var player = Player.new()
-  player.press_at(player.slot_of(:one_shake), " ")
-  player.press_at(:turntable, " ")
+  player.fetch_and_play(:one_shake)
   expect player.screen().contains("O is cued, but nobody has asked for it!")
 
   player.wait(10s)
@@ -190,7 +214,7 @@ test "silence and a crash are both announced" {
 
 test "the board says which regulars are in, and who is still to come" {
   var player = Player.new()
-  while player.app.game.night.minute() < 100 { player.app.game.tick() }
+  player.skip_to(100 * 40)
   screen = player.screen()
   expect screen.contains("9:40 pm") and has_row(screen, ["Mabel  ♥ C  done asking"])
   expect has_row(screen, ["Hank   ♥ K  until 11:30"])
@@ -200,8 +224,7 @@ test "the board says which regulars are in, and who is still to come" {
 // Looks every 23 ticks, which falls at each point of a second in turn.
 test "all night long, the screen says what's really so" {
   habits = each(Habits.all)
-  var player = Player.new(), erratic = Erratic.new(habits, 1)
-  player.app.game = Game.new(u32(Int(habits)))
+  var player = Player.new(u32(Int(habits))), erratic = Erratic.new(habits, 1)
   while not player.app.game.night.is_closed() {
     if player.app.game.night.ticks % 23 == 0 {
       screen = player.screen()
@@ -211,7 +234,7 @@ test "all night long, the screen says what's really so" {
       screens.check_colors(player.frame(), player.app.game.night)
     }
 
-    erratic.play_tick(edit player.app.game)
+    player.hand_tick_to(edit erratic)
   }
 
   // The night has to reach the large figures that it's here to try.
@@ -248,9 +271,8 @@ test "closing time shows the tally, and every record where it was left" {
 }
 
 test "the closing tally is right however the night was played" (number: NightNumber) {
-  var player = Player.new(), erratic = Erratic.new(each(Habits.all), number)
-  player.app.game = Game.new(number)
-  while player.app.game.night.ticks < 4 * 60 * 40 - 1 { erratic.play_tick(edit player.app.game) }
+  var player = Player.new(number), erratic = Erratic.new(each(Habits.all), number)
+  while player.app.game.night.ticks < last_tick { player.hand_tick_to(edit erratic) }
   player.wait_for_closing()
   screens.check_closing_tally(player.screen(), player.app.game.night)
   screens.check_machine(player.screen(), player.app.game.night)
@@ -262,8 +284,7 @@ test "a night with three wrong songs is fined for each, and leaves a full line w
   player.wait_for_song_to_end()
   player.wait(1s)
   player.press_at(:slot(player.empty_slot()), " ")
-  player.press_at(player.slot_of(:one_shake), " ")
-  player.press_at(:turntable, " ")
+  player.fetch_and_play(:one_shake)
   for _ in 0..3 {
     player.press(" ")
     player.wait_for_song_to_end()
@@ -489,7 +510,7 @@ test "q quits at once where there's nothing to lose, and y and n do nothing ther
 
 test "q asks on the last tick of a night, and not before the next night opens" {
   var player = Player.new(42)
-  while player.app.game.night.ticks < 4 * 60 * 40 - 1 { player.app.game.tick() }
+  player.skip_to(last_tick)
   player.press("q")
   player.wait(1s)
   expect player.is_asked()
@@ -548,22 +569,39 @@ test "on the closing tally, R brings the night back unopened and Q quits" {
   expect player.session.has_quit()
 }
 
-type Scene = opening | play | pause | question | tally | too_small
+type Scene = opening | play | pause | question | tally | ledger | unsaved_question | too_small
 
-// Once the diner is open, the arm is moving right, so that any key that works it shows.
 fn Player.in_scene(scene: Scene) -> Player {
-  if scene is :opening { return Player.before_opening(42) }
-  var player = Player.new(42)
-  player.press(right)
-  player.wait(100ms)
+  io.remove("w")  // An earlier scene may have left it.
+  var player = match scene {
+    :opening => Player.before_opening(42)
+    :play | :pause | :question | :tally | :too_small => Player.with_arm_moving()
+    :ledger | :unsaved_question => Player.on_ledger()
+  }
+
   match scene {
     :opening | :play => {}
     :pause => player.press("p")
     :question => player.press("q")
     :tally => player.wait_for_closing()
+    :ledger => player.wait(1s)
+    :unsaved_question => {
+      io.save("w", "milk and eggs")
+      player.leave_ledger()
+      player.press("q")
+      expect player.is_warned_of("the start of week 49")
+    }
     :too_small => player.session.resize((79, 24))
   }
 
+  player
+}
+
+// The arm is moving right, so that any key that works it shows.
+fn Player.with_arm_moving() -> Player {
+  var player = Player.new(42)
+  player.press(right)
+  player.wait(100ms)
   player
 }
 
@@ -624,7 +662,7 @@ test "whatever is pressed, the screen shows each record in exactly one place" (
   var player = Player.new()
   for (key, ticks) in presses.first_items(30) {
     player.press([left, right, down, " ", " ", "p"][key % 6])
-    for _ in 0..ticks % 64 { player.app.game.tick() }
+    player.skip(ticks % 64)
     machine = player.screen().lines()[3..=10].join("")
     expect machine.bytes.filter(byte => byte.is_letter()).sorted() == "ABCDEFGHIJKLMNOPQR".bytes
   }
@@ -634,11 +672,10 @@ test "whatever is pressed, the screen says what's really so" (
   number: NightNumber,
   presses: List<(u8, u8)>,
 ) {
-  var player = Player.new()
-  player.app.game = Game.new(number)
+  var player = Player.new(number)
   for (key, ticks) in presses.first_items(30) {
     player.press([left, right, down, " ", " "][key % 5])
-    for _ in 0..ticks % 64 { player.app.game.tick() }
+    player.skip(ticks % 64)
     screen = player.screen()
     screens.check_diner(screen, player.app.game.night)
     screens.check_machine(screen, player.app.game.night)
@@ -664,9 +701,7 @@ test "each place in a full line shows above its record, and a shared one has the
 
 test "the hint follows a grab through, and says whose favorite is in the gripper" {
   var player = Player.new()
-  slot = player.slot_of(:pompadour)
-  player.press(right)
-  while player.app.game.night.jukebox.arm.landing() != slot { player.wait(tick_length) }
+  player.drive_toward(player.slot_of(:pompadour))
   expect player.screen().contains("Space grabs P, Pompadour Stomp.")
 
   player.press(" ")
@@ -681,9 +716,7 @@ test "the hint follows a grab through, and says whose favorite is in the gripper
 
 test "the hint doesn't offer Space while the gripper is still busy with a grab" {
   var player = Player.new()
-  slot = player.slot_of(:pompadour)
-  player.press(right)
-  while player.app.game.night.jukebox.arm.landing() != slot { player.wait(tick_length) }
+  player.drive_toward(player.slot_of(:pompadour))
   player.press(" ")
   while player.app.game.night.jukebox.rack.gripper is none { player.wait(tick_length) }
   expect player.screen().contains("File P close by, since Otis loves it.")
@@ -705,10 +738,7 @@ test "the marker isn't lit while the arm is jammed" {
 
 // Starts the game afresh, with the week that the file holds.
 fn Player.coming_back(file: Path = "w") -> Player {
-  app = App.in_week(Progress.new(file, week_file.load(file)))
-  var player = Player { app, session: ui.Session.new((80, 24)) }
-  _ = player.screen()
-  player
+  Player.starting(App.in_week(Progress.new(file, week_file.load(file))))
 }
 
 fn Player.in_new_week(number: NightNumber = 42) -> Player {
@@ -716,9 +746,8 @@ fn Player.in_new_week(number: NightNumber = 42) -> Player {
   Player.coming_back()
 }
 
-// Only the last tick goes through the view, since drawing the others would be slow.
 fn Player.wait_for_closing(edit self) {
-  while @app.game.night.ticks < 4 * 60 * 40 - 1 { @app.game.tick() }
+  @skip_to(last_tick)
   @wait(tick_length)
   expect @screen().contains("CLOSING TIME")
 }
@@ -796,7 +825,7 @@ test "a jam, a moving arm, a cue or a waiting Space at midnight isn't carried ov
   var player = Player.in_new_week()
   player.press(" ")
   player.cue_for_mabel()
-  while player.app.game.night.minute() < 239 { player.app.game.tick() }
+  player.skip_to(239 * 40)
   player.press(first)
   player.wait(900ms)
   player.press(then)
@@ -908,8 +937,7 @@ fn Player.before_sunday() -> Player {
 fn Player.after_sunday() -> Player {
   var player = Player.before_sunday()
   player.press(" ")
-  player.press_at(player.slot_of(:cherry_cola), " ")
-  player.press_at(:turntable, " ")
+  player.cue_for_mabel()
   player.wait_for_closing()
   player
 }
@@ -1179,7 +1207,7 @@ fn Player.hollow_hearts(edit self) -> Int { @screen().lines()[4].count("♡") }
 test "tomorrow's favorites are marked from 11:00 pm" {
   var player = Player.in_new_week()
   player.press(" ")
-  while player.app.game.night.ticks < 3 * 60 * 40 - 1 { player.app.game.tick() }
+  player.skip_to(3 * 60 * 40 - 1)
   expect player.screen().contains("10:59 pm") and not player.screen().contains("♡")
 
   player.wait(tick_length)
@@ -1217,7 +1245,7 @@ fn Player.check_mondays_hearts(edit self) {
 test "on Sunday, Monday's favorites are marked from 11:00 pm" {
   var player = Player.before_sunday()
   player.press(" ")
-  while player.app.game.night.ticks < 3 * 60 * 40 - 1 { player.app.game.tick() }
+  player.skip_to(3 * 60 * 40 - 1)
   expect player.screen().contains("10:59 pm") and not player.screen().contains("♡")
 
   player.wait(tick_length)
@@ -1235,7 +1263,7 @@ test "all week long, the screen says what's really so" {
   for day in Day.all {
     player.press(" ")
     var erratic = Erratic.new(habits, u64(Int(day))), seen = List<(Text, Night)>()
-    while player.app.game.night.ticks < 4 * 60 * 40 - 1 {
+    while player.app.game.night.ticks < last_tick {
       if player.app.game.night.ticks % 97 == 0 {
         screen = player.screen()
         screens.check_diner(screen, player.app.game.night)
@@ -1245,7 +1273,7 @@ test "all week long, the screen says what's really so" {
         seen.push((screen, player.app.game.night))
       }
 
-      erratic.play_tick(edit player.app.game)
+      player.hand_tick_to(edit erratic)
     }
 
     player.wait_for_closing()
@@ -1296,8 +1324,7 @@ test "a save fails, and leaves alone a list that has taken the file's name" {
   io.remove("w")
   if is_link { file_details.make_symlink("list", "w") }
   io.save("w", "milk and eggs")
-  player.wait(2s)
-  player.press("\r")
+  player.leave_ledger()
   expect io.read_text("w") == "milk and eggs"
   expect player.is_waiting_for("Monday of week 49", "$0.00")
   expect player.screen().contains("Not saved")
@@ -1320,12 +1347,14 @@ test "a save replaces another game's, and makes a missing file again" {
   var player = Player.on_ledger()
   io.remove("w")
   if each(false, true) { week_file.create("w", Week { number: 70 }) }
-  player.wait(2s)
-  player.press("\r")
+  player.leave_ledger()
   expect week_file.load("w") == idle_week(7).next() and not player.screen().contains("Not saved")
 }
 
-fn Player.is_on_ledger(edit self) -> Bool { @screen().contains("THE END OF WEEK 42") }
+fn Player.is_on_ledger(edit self) -> Bool {
+  number = @app.progress?.week.number else return false
+  @screen().lines().any(line => line.trim() == "THE END OF WEEK {number}")
+}
 
 test "a doubled Enter on Sunday's tally doesn't skip the ledger" {
   var player = Player.before_sunday()
@@ -1432,7 +1461,7 @@ test "a night closes if its 30 seconds end on the stroke of midnight or later" {
   (last_key, closes) = each((215 * 40, true), (210 * 40, true), (210 * 40 - 1, false))
   var player = Player.in_new_week()
   player.press(" ")
-  while player.app.game.night.ticks < last_key { player.app.game.tick() }
+  player.skip_to(last_key)
   player.press("s")
   player.wait(31s)
   expect player.screen().contains(if closes { "CLOSING TIME" } else { "Paused" })
@@ -1467,8 +1496,7 @@ test "carrying on starts the 30 seconds again, and a terminal that's too small o
 
 test "a night of one wrong song and then silence makes the boss buy a radio" {
   var player = Player.new(42)
-  player.press_at(player.slot_of(:blue_plate), " ")
-  player.press_at(:turntable, " ")
+  player.fetch_and_play(:blue_plate)
   expect player.screen().contains("B is cued, but nobody has asked for it!")
 
   player.wait_for_song_to_end()
