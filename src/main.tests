@@ -3,8 +3,8 @@ import file_details
 import sockets { FakeSignals }
 import system { FakeDisk, FakeEnv, FakeLog, FakeStdin, FakeStdout }
 import unix { FakeTerminal }
-import ./rack { Rack }
-import ./week { Shift }
+import /test/sample_saves { unplayed_week, week_42 }
+import ./saved_weeks { save_idle_week }
 
 with Env = FakeEnv.new(),
   Fs, Disk, FileInfo, FileControl = FakeDisk.new(),
@@ -124,24 +124,21 @@ test "a new week is saved before it's opened, under its number or a random one" 
   expect Stdout.out.contains("Monday of week {week.number}")
 }
 
-fn save_monday() -> Text {
-  week_file.save("w", Week { number: 42, shifts: [Shift { takings: 700, rack: Rack.in_order() }] })
-  io.read_text("w")
-}
-
 test "a saved week is taken up at its first unfinished day" {
   run_as_written()
-  saved = save_monday()
+  save_idle_week("w", days: 1)
+  saved = io.read_text("w")
   Env.arguments = ["--week", "w"]
   Stdin.after(1s, " ")
   Stdin.after(2s, "qy")
   expect main() == 0 and io.read_text("w") == saved
-  expect Stdout.out.contains("Tuesday of week 42") and Stdout.out.contains("Week so far $7.00")
+  expect Stdout.out.contains("Tuesday of week 42") and Stdout.out.contains("Week so far -$22.80")
 }
 
 test "a file that isn't a whole, possible week is named and left alone" {
   run_as_written()
-  good = save_monday()
+  save_idle_week("w", days: 1)
+  good = io.read_text("w")
   bad = each(
     "",
     "hello",
@@ -159,7 +156,7 @@ test "a file that isn't a whole, possible week is named and left alone" {
 test "a file that can't be read or made is named" {
   run_as_written()
   name = each("nowhere/w", "w/w", "w", "folder")
-  _ = save_monday()
+  save_idle_week("w", days: 1)
   io.make_folders("folder")
   Fs.denied = if name == "w" { ["w"] } else { [] }
   before = copy Fs.files
@@ -168,19 +165,11 @@ test "a file that can't be read or made is named" {
   expect Fs.files == before and not Fs.is_folder("nowhere") and Stdout.out.is_empty()
 }
 
-// It's not laid out as the game would write it, so a start that wrote it afresh would show.
-fn save_two_days_in_diner() -> Text {
-  shifts = List.filled(2, Shift { takings: 700, rack: Rack.in_order() })
-  io.make_folders("diner")
-  week_file.create("diner/w", Week { number: 42, shifts })
-  saved = io.read_text("diner/w").replace("\n", "")
-  io.save("diner/w", saved)
-  saved
-}
-
 test "a good save that can't be saved to is named and left alone" {
   run_as_written()
-  saved = save_two_days_in_diner()
+  saved = week_42(2)
+  io.make_folders("diner")
+  io.save("diner/w", saved)
   if each(true, false) {
     file_details.chmod("diner", 0o555)
   } else {
@@ -194,9 +183,12 @@ test "a good save that can't be saved to is named and left alone" {
   expect io.read_text("diner/w") == saved and io.list("diner") == before and Stdout.out.is_empty()
 }
 
+// The save isn't laid out as the game would write it, so a start that wrote it afresh would show.
 test "a start that isn't refused leaves the save's bytes and permissions, and no other file" {
   run_as_written()
-  saved = save_two_days_in_diner()
+  saved = week_42(2)
+  io.make_folders("diner")
+  io.save("diner/w", saved)
   file_details.chmod("diner/w", 0o640)
   Env.arguments = ["--week", "diner/w"]
   Stdin.after(1s, "q")
@@ -207,7 +199,7 @@ test "a start that isn't refused leaves the save's bytes and permissions, and no
 
 test "--night is refused with a file that exists" {
   run_as_written()
-  Fs.files["w"] = copy each(save_monday(), "hello").bytes
+  Fs.files["w"] = copy each(week_42(1), "hello").bytes
   changes = Fs.changes_tried
   Env.arguments = ["--week", "w", "--night", each("7", "42")]
   expect main() == 2 and Fs.changes_tried == changes
@@ -241,8 +233,7 @@ fn Mishap.happen(self) {
     :padded_to_limit(is_over) => rewrite(had => {
       concat([had, " ".repeat(max((1 << 20) + Int(is_over) - had.size, 0))])
     })
-    :saved_by_another_game(number) =>
-      rewrite(_ => concat([`{"week":`, "{number}", `,"earlier_best":null,"days":[]}`]))
+    :saved_by_another_game(number) => rewrite(_ => unplayed_week(number).into_bytes())
     :removed => {}
     :moved_behind_link => if io.exists("w") {
       io.rename("w", "moved")
@@ -281,7 +272,7 @@ test "whatever becomes of the file, a save replaces it exactly if a start would 
   latest: Mishap,
 ) {
   run_as_written()
-  _ = save_monday()
+  save_idle_week("w", days: 1)
   for mishap in earlier.first_items(2) + [latest] { mishap.happen() }
   if io.exists("w") { each(Obstacle.all).arise() }
 

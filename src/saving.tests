@@ -1,6 +1,7 @@
 // These tests run the real main on a simulated machine, where it can be killed or lose its disk.
 import extra/tui
 import server/scenarios { HostProcess, becomes_true, read_file, start_command, wait, write_file }
+import /test/sample_saves { finished_week, unplayed_week }
 import ./main
 
 fn shows(game: HostProcess, text: Str) -> Bool {
@@ -20,14 +21,6 @@ fn start_on_ledger() -> HostProcess {
   game = start_game("--week w")
   expect becomes_true(1s, () => shows(game, "Enter next week"))
   game
-}
-
-// Week 42, after seven days that each took a dollar.
-fn finished_week() -> Text {
-  slots =
-    `["B","C","D","E","F","G","H","I","J","K","L","M","N","O","P","Q","R",null,null,null,null,null]`
-  day = `{"takings":100,"turntable":"A","gripper":null,"slots":` + slots + "}"
-  `{"week":42,"earlier_best":null,"days":[` + List.filled(7, day).join(",") + "]}"
 }
 
 test "a day is kept if the game is killed on its tally, with no key pressed" with scenarios {
@@ -185,7 +178,7 @@ test "on a slow disk, a start keeps and takes up a save that's made meanwhile" w
     game = start_game("--week w")
     wait(delay)
     expect not shows(game, "q quit")
-    newer = `{"week":70,"earlier_best":null,"days":[]}`
+    newer = unplayed_week(70)
     write_file("w", newer)
     wait(5m)
     expect shows(game, "Monday of week 70") and read_file("w") == newer

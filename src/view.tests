@@ -1,12 +1,14 @@
 import file_details
 import io
 import system { FakeDisk }
+import /test/sample_saves { unplayed_week }
 import ./arm { Dock }
 import ./autopilot { Erratic, Habits }
 import ./customers { Roster, closing_minute }
 import ./night { Night, Takings }
 import ./rack { Rack, Slot }
 import ./records { Record }
+import ./saved_weeks { idle_week, save_idle_week }
 import ./screens
 import ./week { Shift, Week }
 import ./week_file
@@ -741,10 +743,13 @@ fn Player.coming_back(file: Path = "w") -> Player {
   Player.starting(App.in_week(Progress.new(file, week_file.load(file))))
 }
 
-fn Player.in_new_week(number: NightNumber = 42) -> Player {
-  week_file.create("w", Week { number })
+// Starts on a save in w.
+fn Player.after_idle_days(days: Size, number: NightNumber = 42) -> Player {
+  save_idle_week("w", days, number)
   Player.coming_back()
 }
+
+fn Player.in_new_week(number: NightNumber = 42) -> Player { Player.after_idle_days(0, number) }
 
 fn Player.wait_for_closing(edit self) {
   @skip_to(last_tick)
@@ -1001,7 +1006,7 @@ test "a file's first week and a single night still have their number's rack" {
 }
 
 test "a later week that was begun before racks were kept still has its number's rack" {
-  io.save("w", `{"week":49,"earlier_best":-15960,"days":[]}`)
+  io.save("w", unplayed_week(49, earlier_best: "-15960"))
   var player = Player.coming_back()
   expect player.is_waiting_for("Monday of week 49", "$0.00")
   expect player.app.game.night == Game.new(49).night
@@ -1050,7 +1055,7 @@ fn Player.is_warned_of(edit self, loss: Str) -> Bool {
 // Is on the tally of a Monday that couldn't be saved, since diner had been renamed to elsewhere.
 fn Player.with_folder_away() -> Player {
   io.make_folders("diner")
-  week_file.create("diner/w", Week { number: 42 })
+  save_idle_week("diner/w", days: 0)
   var player = Player.coming_back("diner/w")
   io.rename("diner", "elsewhere")
   player.idle()
@@ -1116,10 +1121,9 @@ test "once the folder is back, q in the next night saves the last, and asks only
 
 // Has saved these many days, and then the disk fills.
 fn Player.with_full_disk(days: Size, number: NightNumber = 42) -> Player {
-  shifts = List.filled(days, Shift { takings: 100, rack: Rack.in_order() })
-  week_file.create("w", Week { number, shifts })
+  player = Player.after_idle_days(days, number)
   Fs.free_bytes = 0
-  Player.coming_back()
+  player
 }
 
 test "between nights, q asks what a failed save would lose, and only y quits" {
@@ -1307,16 +1311,7 @@ test "the instructions explain cueing, and in a week the hollow heart, inside th
   expect screen.lines()[13..22].all(line => line.starts_with("│ ") and line.ends_with(" │"))
 }
 
-// Week 42, after this many idle days.
-fn idle_week(days: Size) -> Week {
-  shift = Shift { takings: -2280, rack: Game.new(42).night.jukebox.rack }
-  Week { number: 42, shifts: List.filled(days, shift) }
-}
-
-fn Player.on_ledger() -> Player {
-  week_file.create("w", idle_week(7))
-  Player.coming_back()
-}
+fn Player.on_ledger() -> Player { Player.after_idle_days(7) }
 
 test "a save fails, and leaves alone a list that has taken the file's name" {
   var player = Player.on_ledger()
@@ -1546,7 +1541,7 @@ test "the ledger's second starts again after a terminal that was too small" {
 
 test "with Caps Lock on, the ledger can be quit, and so can a week whose start isn't saved" {
   io.make_folders("diner")
-  week_file.create("diner/w", idle_week(7))
+  save_idle_week("diner/w", days: 7)
   var player = Player.coming_back("diner/w")
   player.press("Q")
   expect player.session.has_quit()

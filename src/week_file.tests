@@ -1,5 +1,6 @@
 import random
 import system { FakeDisk }
+import /test/sample_saves { week_42, week_49_with_kept_rack }
 import ./night { least_takings, most_takings }
 
 with Fs, Disk, FileInfo, FileControl = FakeDisk.new()
@@ -57,24 +58,10 @@ test "a power cut at any point in a save leaves the old week or the new one" {
   expect [before, after].has(load("w"))
 }
 
-const slots =
-  `["B","C","D","E","F","G","H","I","J","K","L","M","N","O","P","Q","R",null,null,null,null,null]`
-
-const rack_fields = `"turntable":"A","gripper":null,"slots":` + slots
-const day = `{"takings":-2280,` + rack_fields + "}"
-
-// It has no kept rack, as a save from before racks were kept doesn't.
-fn save_of(days: Int) -> Text {
-  `{"week":42,"earlier_best":100,"days":[` + List.filled(days, day).join(",") + "]}"
-}
-
-const save_with_kept_rack =
-  `{"week":49,"earlier_best":100,"kept_rack":{` + rack_fields + `},"days":[]}`
-
 test "a save names each record by its letter" {
   shifts = [Shift { takings: -2280, rack: Rack.in_order() }]
-  expect decode(save_of(1)) == Week { number: 42, earlier_best: 100, shifts }
-  expect decode(save_with_kept_rack)
+  expect decode(week_42(1, earlier_best: "100")) == Week { number: 42, earlier_best: 100, shifts }
+  expect decode(week_49_with_kept_rack())
     == Week { number: 49, earlier_best: 100, kept_rack: Rack.in_order() }
 }
 
@@ -94,14 +81,14 @@ test "a rack has to hold each record exactly once, in 22 slots" {
     (`"R"`, `"R",null`),
   )
 
-  good = each(save_of(1), save_with_kept_rack)
+  good = each(week_42(1), week_49_with_kept_rack())
   expect decode(good.replace(from, to)) fails Impossible.bad_rack
   expect decode(good.replace(`"R",null`, `"R","S"`)) fails Impossible.unknown_record
 }
 
 test "a week has at most seven days" {
-  expect decode(save_of(7)).shifts.size == 7
-  expect decode(save_of(8)) fails Impossible.too_many_days
+  expect decode(week_42(7)).shifts.size == 7
+  expect decode(week_42(8)) fails Impossible.too_many_days
 }
 
 test "a number that no week could have is refused, and so is a missing or an unknown field" {
@@ -120,5 +107,5 @@ test "a number that no week could have is refused, and so is a missing or an unk
     ("gripper", "hand"),
   )
 
-  expect decode(save_of(1).replace(from, to)) fails json.Error { .. }
+  expect decode(week_42(1, earlier_best: "100").replace(from, to)) fails json.Error { .. }
 }

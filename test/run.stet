@@ -7,6 +7,7 @@ import net
 import system
 import tasks
 import extra/tui
+import ./sample_saves { finished_week }
 
 // Plays the program's output on `screen`, which is a terminal emulator, until that shows `text`.
 fn wait_for(terminal: net.Conn, edit screen: tui.Pane, text: Str) {
@@ -52,14 +53,8 @@ fn play_a_night(program: system.Setting) {
 
 // A finished week is the largest save, and leaving its ledger saves without a four-minute wait.
 fn leave_a_ledger(program: system.Setting) {
-  slots =
-    `["B","C","D","E","F","G","H","I","J","K","L","M","N","O","P","Q","R",null,null,null,null,null]`
-  day = `{"takings":100,"turntable":"A","gripper":null,"slots":` + slots + "}"
   io.make_folders("diner")
-  io.save(
-    "diner/w",
-    `{"week":42,"earlier_best":null,"days":[` + List.filled(7, day).join(",") + "]}",
-  )
+  io.save("diner/w", finished_week())
 
   run_game("{program} --week diner/w", (terminal, edit screen) => {
     wait_for(terminal, edit screen, "THE END OF WEEK 42")
