@@ -1,3 +1,4 @@
+// The format of a week's file, and single saves and loads.
 import random
 import system { FakeDisk }
 import /test/sample_saves { week_42, week_49_with_kept_rack }

@@ -1,4 +1,5 @@
-// These tests run the real main on a simulated machine, where it can be killed or lose its disk.
+// What becomes of a week's file when the game is killed, its disk is slow or fails, or a second
+// game uses it. These tests run the real main on a simulated machine.
 import extra/tui
 import server/scenarios { HostProcess, becomes_true, read_file, start_command, wait, write_file }
 import /test/sample_saves { finished_week, unplayed_week }
