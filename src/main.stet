@@ -7,9 +7,10 @@ import json
 import screen_io { ScreenIo }
 import terminal
 import extra/term_ui as ui
+import ./app { App }
 import ./game { NightNumber }
 import ./progress { Progress }
-import ./view { App }
+import ./view
 import ./week { Week }
 import ./week_file
 

@@ -1,136 +1,14 @@
-// What the screen shows, and what each key does.
+// One pass of the game: it takes a key or a beat of the timer, and then draws the screen.
 import extra/term_ui as ui
-import extra/tui { Frame, Key }
-import ./closing_view
-import ./diner_view
-import ./game { Game, NightNumber }
-import ./help_view
-import ./machine_view
+import extra/tui { Key }
+import ./app { App }
+import ./app_view
+import ./keys { works_gripper, works_motor }
 import ./night { Night }
-import ./progress { Progress }
-import ./question_view
 import ./rules
-import ./stage { Ink }
-import ./ticks { tick_length, ticks_per_second }
+import ./stage
 import ./week { Day, Shift, Week }
 import ./week_file
-import ./week_view
-import ./wording
-
-type Screen =
-  | opening  // the instructions, with the night waiting behind them
-  | playing
-  | paused
-  | tally
-  | ledger
-
-// Enter also brings up the ledger, so a doubled press would skip it if it didn't wait this long.
-const ledger_delay = ticks_per_second
-
-// The game can't tell whether anyone is watching, so it pauses when it has been left this long.
-const longest_alone = 30 * ticks_per_second
-
-pub type App {
-  game: Game,
-  // This is none unless the night is part of a week.
-  progress: Progress? = none,
-  screen: Screen = :opening,
-  // Whether q's question is up, in front of that screen.
-  is_asking: Bool = false,
-  // How long the ledger has shown since it last came up. It's counted only until Enter works.
-  ledger_ticks: Size = 0,
-  // How long the night has run since the player last worked the machine, opened or carried on.
-  ticks_alone: Size = 0,
-}
-  // The tally is up exactly if the night has closed, and the ledger if the week has no day left.
-  claim (@screen == :tally) == (@game.night.ticks >= 4 * 60 * 40)
-  claim (@screen == :ledger) == (@progress is some(progress) and progress.today is none)
-  // Nothing is played behind the question, and there's no question without something to lose.
-  claim if @is_asking {
-    @screen != :playing
-      and (@screen == :paused or @progress is some(progress) and not progress.unsaved.is_empty())
-  }
-  // A night never runs for more than 30 seconds without the player.
-  claim @ticks_alone <= 30 * 40
-  claim if @screen == :playing { @ticks_alone < 30 * 40 }
-  // A night of a week that has closed is that week's last finished day.
-  claim if @progress is some(progress) and @game.night.ticks >= 4 * 60 * 40 {
-    progress.today is some(day)
-      and progress.week.shifts.size == Int(day) + 1
-      and progress.week.shifts[Int(day)].rack == @game.night.jukebox.rack
-  }
-  // No time counts as the ledger's while something else is showing.
-  claim if @ledger_ticks > 0 { @screen == :ledger and not @is_asking }
-
-pub fn App.new(number: NightNumber) -> App {
-  claim result.screen == :opening and rules.is_fresh(result.game.night)
-  claim result.progress is none and not result.is_asking and result.ledger_ticks == 0
-
-  App { game: Game.new(number) }
-}
-
-pub fn App.in_week(take progress: Progress) -> App {
-  claim result.screen is :opening | :ledger and rules.is_fresh(result.game.night)
-  claim identical(result.progress, some(progress))
-    and not result.is_asking
-    and result.ledger_ticks == 0
-  claim progress.opens_with(result.game)
-
-  game = progress.game()
-  screen: Screen = if progress.today is none { :ledger } else { :opening }
-  App { game, progress, screen }
-}
-
-fn App.today(self) -> Day? { try @progress?.today }
-
-// Whether the diner has opened, and not yet closed.
-fn App.is_in_night(self) -> Bool { @screen is :playing | :paused }
-
-fn App.has_something_to_lose(self) -> Bool {
-  @is_in_night() or @progress is some(progress) and progress.is_behind()
-}
-
-fn App.can_leave_ledger(self) -> Bool { @ledger_ticks >= ledger_delay }
-
-fn App.unsaved_text(self) -> Text? { wording.unsaved_text(try @progress) }
-
-// Opens the diner, or ends a pause.
-fn App.carry_on(edit self) {
-  proved require @screen is :opening | :paused and not @is_asking
-
-  (@screen, @ticks_alone) = (:playing, 0)
-}
-
-// Leaves a tally or the ledger for what follows it.
-fn App.move_on(edit self) {
-  var progress = @progress else {
-    self = App.new(@game.number +% 1)
-    return
-  }
-
-  progress.move_on()
-  self = App.in_week(progress)
-}
-
-fn App.replay(edit self) {
-  self = if @progress is some(progress) { App.in_week(progress) } else { App.new(@game.number) }
-}
-
-// Puts up q's question, which pauses a night that's in play.
-fn App.ask(edit self) {
-  proved require @has_something_to_lose()
-
-  if @screen == :playing { @screen = :paused }
-  (@is_asking, @ledger_ticks) = (true, 0)
-}
-
-// Tries a failed save again. If that leaves nothing to lose, the question comes down.
-fn App.catch_up(edit self) {
-  // It's down meanwhile, since App's claims have to hold whenever one of its methods is called.
-  was_asking = replace(edit @is_asking, false)
-  if edit @progress is some(progress) { progress.catch_up() }
-  @is_asking = was_asking and @has_something_to_lose()
-}
 
 // This runs again after every key or timer, so a change that mustn't be repeated needs a handler.
 pub fn show(edit app: App) {
@@ -340,34 +218,26 @@ pub fn show(edit app: App) {
     // The night stands still while the player can't see all of it, and so does the question.
     claim if columns < 80 or rows < 24 {
       identical(app.game, old app.game)
-        and (identical(app, App { ..old app, ledger_ticks: 0 }) or ui.quit called)
+        and (identical(app, (old app).without_ledger_ticks()) or ui.quit called)
     }
 
     claim (is_too_small returned true) == (columns < 80 or rows < 24)
 
-    if is_too_small(columns, rows) { return show_too_small(columns, rows, edit app) }
+    if is_too_small(columns, rows) {
+      app.restart_ledger_delay()
+      keys.handle_in_small_terminal(edit app)
+      return app_view.ask_for_room(columns, rows, app)
+    }
 
-    handle_events(edit app)
+    keys.handle(edit app)
     ui.canvas(
-      (edit screen) => stage.draw_centered(edit screen, (edit frame) => draw(edit frame, app))
+      (edit screen) => stage.draw_centered(
+        edit screen,
+        (edit frame) => app_view.draw(edit frame, app),
+      )
     )
   })
 }
-
-// These are the terms that the claims were written in.
-type Phase = unopened | playing | paused | asking
-
-spec fn App.phase(self) -> Phase {
-  match @screen {
-    :opening | :ledger => :unopened
-    :playing | :tally => :playing
-    :paused => if @is_asking { :asking } else { :paused }
-  }
-}
-
-spec fn App.is_warning(self) -> Bool { @is_asking and @screen != :paused }
-
-spec fn App.is_on_ledger(self) -> Bool { @progress is some(progress) and progress.today is none }
 
 // Quitting would lose a night or what still can't be saved, or the player has been warned of that.
 spec fn is_at_stake(before: App) -> Bool {
@@ -407,178 +277,8 @@ spec fn enters(before: Week, day: Day, night: Night, after: Week) -> Bool {
 
 spec fn carries_on(key: Key) -> Bool { key is :enter | :char(' ') | :char('p' | 'P') }
 
-spec fn works_motor(key: Key) -> Bool {
-  key is :left | :right | :down | :char('a' | 'A') | :char('d' | 'D') | :char('s' | 'S')
-}
-
-spec fn works_gripper(key: Key) -> Bool { key is :up | :char('w' | 'W') | :char(' ') }
-
 fn is_too_small(columns: Size, rows: Size) -> Bool {
   claim result == (columns < 80 or rows < 24)
 
   columns < stage.columns or rows < stage.rows
-}
-
-// There's no room for the question here, so q doesn't ask it.
-fn show_too_small(columns: Size, rows: Size, edit app: App) {
-  app.ledger_ticks = 0
-  if is_pressed(:char('q')) { quit(edit app) }
-  if app.unsaved_text() is some(loss) { ui.text("Not saved: {loss}.") }
-  ui.text(
-    "The jukebox needs a terminal of {stage.columns} by {stage.rows}, and this is {columns} by {rows}. Enlarge it, or press q to quit."
-  )
-}
-
-fn handle_events(edit app: App) {
-  if app.is_asking { return answer_question(edit app) }
-  if is_pressed(:char('q')) { return ask_or_quit(edit app) }
-
-  match app.screen {
-    :opening | :paused => if is_told_to_play() { app.carry_on() }
-    :playing => if is_any_pressed([:char('p'), :escape]) {
-      app.screen = :paused
-    } else {
-      play(edit app)
-    }
-    // Neither Enter nor r is used in play, so a late press can't dismiss the tally.
-    :tally => if is_pressed(:enter) {
-      app.move_on()
-    } else if is_pressed(:char('r')) {
-      app.replay()
-    }
-    :ledger => if not app.can_leave_ledger() {
-      if ui.every("ledger", tick_length) { app.ledger_ticks += 1 }
-    } else if is_pressed(:enter) {
-      app.move_on()
-    }
-  }
-}
-
-fn ask_or_quit(edit app: App) {
-  app.catch_up()
-  if app.has_something_to_lose() { app.ask() } else { ui.quit() }
-}
-
-fn answer_question(edit app: App) {
-  if is_pressed(:char('y')) {
-    quit(edit app)
-  } else if is_any_pressed([:char('n'), :escape]) {
-    app.is_asking = false
-  } else if is_told_to_play() {
-    app.is_asking = false
-    if app.screen == :paused { app.carry_on() }
-  }
-}
-
-fn quit(edit app: App) {
-  app.catch_up()
-  ui.quit()
-}
-
-fn is_told_to_play() -> Bool { is_any_pressed([:enter, :char(' '), :char('p')]) }
-
-fn play(edit app: App) {
-  proved require app.screen == :playing
-
-  if work_machine(edit app.game.night) { app.ticks_alone = 0 }
-  if not ui.every("tick", tick_length) { return }
-
-  app.game.tick()
-  app.ticks_alone += 1
-
-  if app.game.night.is_closed() {
-    // The save comes before the tally is drawn, so a day that was seen to close is kept.
-    if edit app.progress is some(progress) { progress.close_today(app.game.night) }
-    app.screen = :tally
-  } else if app.ticks_alone >= longest_alone {
-    app.screen = :paused
-  }
-}
-
-// Returns whether one of the machine's keys was pressed, even if a jam kept it from acting.
-fn work_machine(edit night: Night) -> Bool {
-  // Each press reaches the machine, and nothing else works it.
-  claim (Night.drive called) == any ui.is_pressed(key) returned true { works_motor(key) }
-  claim (Night.use_gripper called) == any ui.is_pressed(key) returned true { works_gripper(key) }
-
-  if is_any_pressed([:left, :char('a')]) {
-    night.drive(:left)
-  } else if is_any_pressed([:right, :char('d')]) {
-    night.drive(:right)
-  } else if is_any_pressed([:down, :char('s')]) {
-    night.drive(:brake)
-  } else if is_any_pressed([:up, :char('w'), :char(' ')]) {
-    night.use_gripper()
-  } else {
-    return false
-  }
-
-  true
-}
-
-// A small letter stands for its capital too, so that Caps Lock makes no difference.
-fn is_pressed(key: Key) -> Bool {
-  if ui.is_pressed(key) { return true }
-  key is :char(letter) and letter is 'a'..='z' and ui.is_pressed(:char(letter.upper_ascii()))
-}
-
-fn is_any_pressed(keys: [Key]) -> Bool { keys.any(key => is_pressed(key)) }
-
-fn draw(edit frame: Frame, app: App) {
-  if app.screen != :ledger {
-    machine_view.draw(edit frame, app.game.night, app.progress?.tomorrows_favorites() else [])
-  }
-
-  if app.progress is some(progress) { week_view.draw_status(edit frame, progress) }
-  if app.is_asking { draw_question(edit frame, app) } else { draw_screen(edit frame, app) }
-}
-
-fn draw_question(edit frame: Frame, app: App) {
-  unsaved = app.unsaved_text()
-  if app.is_in_night() { return question_view.draw_in_night(edit frame, unsaved) }
-
-  loss = unsaved else panic("between nights, q asks only if something isn't saved")
-  question_view.draw_between_nights(edit frame, loss)
-}
-
-fn draw_screen(edit frame: Frame, app: App) {
-  is_week = app.progress is not none
-  match app.screen {
-    :opening => {
-      is_replay = app.progress is some(progress) and progress.has_closed_today()
-      name = night_name(app)
-      help_view.draw(edit frame, if is_replay { "{name}, again" } else { name }, is_week)
-      put_keys(edit frame, "Space open the diner   q quit")
-    }
-    :playing => {
-      diner_view.draw(edit frame, app.game.night)
-      put_keys(
-        edit frame,
-        "← → drive   ↓ brake   Space brake and grab, file or play   p pause   q quit",
-      )
-    }
-    :paused => {
-      help_view.draw(edit frame, "Paused", is_week)
-      put_keys(edit frame, "Space carry on   q quit")
-    }
-    :tally => {
-      closing_view.draw(edit frame, app.game.night, night_name(app))
-      next = if app.today() == :sunday { "the ledger" } else { "next night" }
-      put_keys(edit frame, "Enter {next}   r replay this night   q quit")
-    }
-    :ledger => {
-      progress = app.progress else panic("only a week has a ledger")
-      week_view.draw_ledger(edit frame, progress.week)
-      next = if app.can_leave_ledger() { "Enter next week (the rack is kept)   " } else { "" }
-      put_keys(edit frame, "{next}q quit")
-    }
-  }
-}
-
-fn night_name(app: App) -> Text {
-  if app.today() is some(day) { "{day.called}" } else { "Night {app.game.number}" }
-}
-
-fn put_keys(edit frame: Frame, keys: Str) {
-  stage.put_centered(edit frame, stage.rows - 1, keys, Ink.muted.style())
 }

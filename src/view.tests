@@ -1,7 +1,13 @@
 import file_details
 import io
 import system { FakeDisk }
+import extra/tui { Frame }
 import /test/sample_saves { unplayed_week }
+import ./app { Screen, edit_game }
+import ./game { Game, NightNumber }
+import ./progress { Progress }
+import ./stage { Ink }
+import ./ticks { tick_length }
 import ./arm { Dock }
 import ./autopilot { Erratic, Habits }
 import ./customers { Roster, closing_minute }
@@ -66,13 +72,15 @@ fn Player.wait(edit self, time: Duration) {
 fn Player.skip(edit self, ticks: Int) {
   require @app.game.night.ticks + ticks <= last_tick  // Only the view can close a night.
 
-  for _ in 0..ticks { @app.game.tick() }
+  for _ in 0..ticks { edit_game(edit @app, (edit game) => game.tick()) }
 }
 
 fn Player.skip_to(edit self, tick: Int) { @skip(tick - @app.game.night.ticks) }
 
 // Lets an autopilot play one tick, also without the view.
-fn Player.hand_tick_to(edit self, edit erratic: Erratic) { erratic.play_tick(edit @app.game) }
+fn Player.hand_tick_to(edit self, edit erratic: Erratic) {
+  edit_game(edit @app, (edit game) => erratic.play_tick(edit game))
+}
 
 // Drives until the marker is at the dock.
 fn Player.drive_toward(edit self, dock: Dock) {
@@ -251,7 +259,10 @@ test "all night long, the screen says what's really so" {
 
 fn Player.at_closing(number: NightNumber = 1) -> Player {
   var player = Player.new(number)
-  autopilot.play_until(edit player.app.game, closing_minute - 1, :thoughtful, thinking_ticks: 40)
+  edit_game(edit player.app, (edit game) => {
+    autopilot.play_until(edit game, closing_minute - 1, :thoughtful, thinking_ticks: 40)
+  })
+
   player.wait_for_closing()
   player
 }
@@ -686,9 +697,7 @@ test "whatever is pressed, the screen says what's really so" (
 }
 
 test "each place in a full line shows above its record, and a shared one has the earlier" {
-  var player = Player.new()
-  player.app.game.night = Night.new(Rack.in_order(), Roster.usual())
-  edit night = player.app.game.night
+  var player = Player.new(), night = Night.new(Rack.in_order(), Roster.usual())
   while night.minute() < 60 { night.tick() }
   night.ask(:mabel, :gravy_train)
   night.ask(:duke, :blue_plate)
@@ -696,6 +705,7 @@ test "each place in a full line shows above its record, and a shared one has the
   night.ask(:trucker, :eggs_over_easy)
   night.ask(:nurse, :cherry_cola)
   night.ask(:sailor, :icebox)
+  edit_game(edit player.app, (edit game) => { game.night = night })
   rows = player.screen().lines().map(line => "{line}")
   expect rows[3].starts_with("  ╭─────╮╭ 2  5 ─── 4 ─── 1 ─── 6 ───")
   expect rows[5].starts_with("  │((A))││▐B▌▐C▌▐D▌▐E▌▐F▌▐G▌▐H▌▐I▌▐J▌")
@@ -1496,7 +1506,7 @@ test "a night of one wrong song and then silence makes the boss buy a radio" {
 
   player.wait_for_song_to_end()
   for minute in 32..closing_minute by 20 {
-    while player.app.game.night.minute() < minute { player.app.game.tick() }
+    player.skip_to(minute * 40)
     player.press("s")
   }
 
