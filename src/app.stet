@@ -169,20 +169,3 @@ pub fn App.catch_up(edit self) {
   if edit @progress is some(progress) { progress.catch_up() }
   @is_asking = was_asking and @has_something_to_lose()
 }
-
-// These are the terms that the claims on view.show were written in.
-pub type Phase = unopened | playing | paused | asking
-
-pub spec fn App.phase(self) -> Phase {
-  match @screen {
-    :opening | :ledger => :unopened
-    :playing | :tally => :playing
-    :paused => if @is_asking { :asking } else { :paused }
-  }
-}
-
-pub spec fn App.is_warning(self) -> Bool { @is_asking and @screen != :paused }
-
-pub spec fn App.is_on_ledger(self) -> Bool {
-  @progress is some(progress) and progress.today is none
-}

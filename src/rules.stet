@@ -1,6 +1,7 @@
-// The rules in NOTES.md, as comparisons of a night before and after one step, such as a key or a
+// The rules of a night, as comparisons of it before and after one step, such as a key or a
 // tick. Night, Game and the view each claim them, so no layer can undo what the one below it keeps.
-// They read fields, and call as little of the game's own code as they can.
+// They read fields, and call as little of the game's own code as they can. The rules of the
+// keys are in key_rules.stet, and a week's are in week_rules.stet.
 import ./arm { Dock, left_bumper, right_bumper, top_speed }
 import ./night { Night }
 import ./rack { Slot }

@@ -4,6 +4,13 @@ import extra/tui { Frame, Style }
 pub const columns = 80
 pub const rows = 24
 
+// Whether a terminal of this size has no room for the stage.
+pub fn is_too_small(width: Size, height: Size) -> Bool {
+  claim result == (width < 80 or height < 24)
+
+  width < columns or height < rows
+}
+
 // The game paints its own backdrop, so that it looks the same on a light terminal.
 const backdrop: u8 = 233
 

@@ -1,7 +1,7 @@
 import file_details
 import io
 import system { FakeDisk }
-import extra/tui { Frame }
+import extra/tui { Frame, Key }
 import /test/sample_saves { unplayed_week }
 import ./app { Screen, edit_game }
 import ./game { Game, NightNumber }
@@ -16,7 +16,7 @@ import ./rack { Rack, Slot }
 import ./records { Record }
 import ./saved_weeks { idle_week, save_idle_week }
 import ./screens
-import ./week { Shift, Week }
+import ./week { Day, Shift, Week }
 import ./week_file
 import ./wording { money, seconds }
 
