@@ -1,104 +1,27 @@
 import file_details
 import io
 import system { FakeDisk }
-import extra/tui { Frame, Key }
+import extra/tui { Key }
 import /test/sample_saves { unplayed_week }
 import ./app { Screen, edit_game }
-import ./game { Game, NightNumber }
-import ./progress { Progress }
-import ./stage { Ink }
-import ./ticks { tick_length }
-import ./arm { Dock }
 import ./autopilot { Erratic, Habits }
 import ./customers { Roster, closing_minute }
+import ./game { Game, NightNumber }
 import ./night { Night, Takings }
 import ./rack { Rack, Slot }
-import ./records { Record }
 import ./saved_weeks { idle_week, save_idle_week }
 import ./screens
+import ./stage { Ink }
+import ./ticks { tick_length }
 import ./week { Day, Shift, Week }
 import ./week_file
 import ./wording { money, seconds }
+import ./view_tests/player {
+  Player, column_of, down, escape, has_row, last_tick, left, question, rack_42, rack_after_cueing,
+  right, up,
+}
 
 with Fs, Disk, FileInfo, FileControl = FakeDisk.new()
-
-const left = "\x1b[D"
-const right = "\x1b[C"
-const down = "\x1b[B"
-const up = "\x1b[A"
-const escape = "\x1b"
-
-// The night closes on the tick after this one.
-const last_tick = 4 * 60 * 40 - 1
-
-const question = "Quit, and lose this night?"
-
-// Runs the view with no terminal.
-type Player { app: App, session: ui.Session }
-
-fn Player.starting(take app: App) -> Player {
-  var player = Player { app, session: ui.Session.new((80, 24)) }
-  _ = player.screen()
-  player
-}
-
-fn Player.before_opening(number: NightNumber = 1) -> Player { Player.starting(App.new(number)) }
-
-fn Player.new(number: NightNumber = 1) -> Player {
-  var player = Player.before_opening(number)
-  player.press(" ")
-  player
-}
-
-fn Player.frame(edit self) -> Frame {
-  @session.render((edit provider) => with ui.View = edit provider { show(edit @app) })
-}
-
-fn Player.screen(edit self) -> Text { @frame().text() }
-
-fn Player.press(edit self, keys: Str) {
-  @session.send_keys(keys, uses_alt: false)
-  _ = @screen()
-}
-
-fn Player.wait(edit self, time: Duration) {
-  for _ in 0..time.ms() / tick_length.ms() {
-    @session.advance(tick_length)
-    _ = @screen()
-  }
-}
-
-// Moves the night on without the view, since drawing each tick is slow. That isn't time alone.
-fn Player.skip(edit self, ticks: Int) {
-  require @app.game.night.ticks + ticks <= last_tick  // Only the view can close a night.
-
-  for _ in 0..ticks { edit_game(edit @app, (edit game) => game.tick()) }
-}
-
-fn Player.skip_to(edit self, tick: Int) { @skip(tick - @app.game.night.ticks) }
-
-// Lets an autopilot play one tick, also without the view.
-fn Player.hand_tick_to(edit self, edit erratic: Erratic) {
-  edit_game(edit @app, (edit game) => erratic.play_tick(edit game))
-}
-
-// Drives until the marker is at the dock.
-fn Player.drive_toward(edit self, dock: Dock) {
-  @press(if dock.position() < @app.game.night.jukebox.arm.position { left } else { right })
-  while @app.game.night.jukebox.arm.landing() != dock { @wait(tick_length) }
-}
-
-fn Player.press_at(edit self, dock: Dock, keys: Str) {
-  @drive_toward(dock)
-  @press(keys)
-  @wait(1500ms)
-}
-
-// The column of the first `mark` on the screen.
-fn column_of(screen: Str, mark: Str) -> Int? {
-  line = try screen.lines().first_where(line => line.contains(mark))
-  line.cut_text(mark).0.char_count()
-}
 
 test "the arrows and the letters both work the motor" {
   (keys, motor) = each((left, "left"), ("a", "left"), (right, "right"), ("d", "right"))
@@ -124,19 +47,10 @@ test "the marker and the arm line up with the record that Space then grabs" {
   expect not player.screen().contains("▐N▌")
 }
 
-fn Player.slot_of(self, record: Record) -> Dock {
-  :slot(@app.game.night.jukebox.rack.slot_of(record) else panic("it's in the rack"))
-}
-
 test "Space, the up arrow and w all work the gripper" {
   var player = Player.new()
   player.press_at(player.slot_of(:nickel), each(" ", up, "w"))
   expect player.screen().contains("╘N╛")
-}
-
-// Whether some row has all of these on it.
-fn has_row(screen: Str, parts: [Str]) -> Bool {
-  screen.lines().any(line => parts.all(part => line.contains(part)))
 }
 
 // On night 1, the first requests are Duke's for H and Mabel's for C.
@@ -153,25 +67,6 @@ test "playing the second request first pays its tip, and lowers the first one's"
   expect has_row(player.screen(), ["1 Duke", "1× $0.70"])
   expect player.screen().contains("File A in an empty slot.")
 }
-
-// Has Mabel's request waiting at the turntable, a few seconds before the opening song ends.
-fn Player.with_cue(number: NightNumber = 1) -> Player {
-  var player = Player.new(number)
-  player.cue_for_mabel()
-  player
-}
-
-fn Player.fetch_and_play(edit self, record: Record) {
-  @press_at(@slot_of(record), " ")
-  @press_at(:turntable, " ")
-}
-
-fn Player.cue_for_mabel(edit self) {
-  @fetch_and_play(:cherry_cola)
-  expect @screen().contains("C is cued, and plays when this song ends.")
-}
-
-fn Player.wait_for_song_to_end(edit self) { @wait(tick_length * @app.game.night.jukebox.song_left) }
 
 test "a cue stands through a second Space, a pause, a stray key and a small terminal" {
   var player = Player.with_cue()
@@ -255,16 +150,6 @@ test "all night long, the screen says what's really so" {
     :deaf => night.wrong_songs >= 10 and night.requests.waiting.size == 6
     :sleepy => night.silent_ticks > 100 * 40
   }
-}
-
-fn Player.at_closing(number: NightNumber = 1) -> Player {
-  var player = Player.new(number)
-  edit_game(edit player.app, (edit game) => {
-    autopilot.play_until(edit game, closing_minute - 1, :thoughtful, thinking_ticks: 40)
-  })
-
-  player.wait_for_closing()
-  player
 }
 
 test "closing time shows the tally, and every record where it was left" {
@@ -417,8 +302,6 @@ test "at any size, q asks if the night can be seen, and otherwise quits" (column
 
   expect player.session.has_quit()
 }
-
-fn Player.is_asked(edit self) -> Bool { @screen().contains(question) and not @session.has_quit() }
 
 test "the question names its keys, and leaves the rack and the arm in view" {
   var player = Player.with_cue()
@@ -748,30 +631,6 @@ test "the marker isn't lit while the arm is jammed" {
   expect player.screen().contains("▲")
 }
 
-// Starts the game afresh, with the week that the file holds.
-fn Player.coming_back(file: Path = "w") -> Player {
-  Player.starting(App.in_week(Progress.new(file, week_file.load(file))))
-}
-
-// Starts on a save in w.
-fn Player.after_idle_days(days: Size, number: NightNumber = 42) -> Player {
-  save_idle_week("w", days, number)
-  Player.coming_back()
-}
-
-fn Player.in_new_week(number: NightNumber = 42) -> Player { Player.after_idle_days(0, number) }
-
-fn Player.wait_for_closing(edit self) {
-  @skip_to(last_tick)
-  @wait(tick_length)
-  expect @screen().contains("CLOSING TIME")
-}
-
-fn Player.idle(edit self) {
-  @press(" ")
-  @wait_for_closing()
-}
-
 // Is on the tally of week 42's Monday, having played one record.
 fn Player.after_monday() -> Player {
   var player = Player.in_new_week()
@@ -779,23 +638,6 @@ fn Player.after_monday() -> Player {
   player.cue_for_mabel()
   player.wait_for_closing()
   player
-}
-
-// The turntable, the slots and the gripper, as the screen shows them.
-fn Player.rack(edit self) -> Text {
-  screen = @screen()
-  row = screen.lines()[5].char_list()
-  slots = List.filled_by(22, slot => "{row[11 + 3 * slot]}".replace(" ", "."))
-  gripper = (screen.cut_text("╘").1 else "").char_list()[0]
-  "{row[5]} {slots.join("")} {gripper}"
-}
-
-const rack_42 = "A .BPKFRHGDQEJ.LNM...OIC ═"
-const rack_after_cueing = "C .BPKFRHGDQEJ.LNM...OI. A"
-
-fn Player.is_waiting_for(edit self, day: Str, so_far: Str) -> Bool {
-  screen = @screen()
-  has_row(screen, [day, "Week so far {so_far}"]) and screen.contains("Space open the diner")
 }
 
 test "the same keys make Monday the same night as its number does" {
@@ -904,11 +746,6 @@ fn Player.idle_to_ledger(edit self) {
   }
 }
 
-fn Player.leave_ledger(edit self) {
-  @wait(1s)
-  @press("\r")
-}
-
 test "Sunday is followed by the ledger, and that by a week with the same rack" {
   var player = Player.in_new_week()
   player.idle_to_ledger()
@@ -936,16 +773,6 @@ test "Sunday is followed by the ledger, and that by a week with the same rack" {
 
   player.idle_to_ledger()
   expect has_row(player.screen(), ["Earlier best", "-$159.60"])
-}
-
-fn Player.before_sunday() -> Player {
-  var player = Player.in_new_week()
-  for _ in 0..6 {
-    player.idle()
-    player.press("\r")
-  }
-
-  player
 }
 
 // Is on the tally of week 42's Sunday, having played one record all week.
@@ -1053,13 +880,6 @@ test "outside a week, nothing is saved" {
   player.idle()
   player.press(each("r", "\r"))
   expect Fs.changes_tried == 0
-}
-
-const warning = "Quit, and lose what isn't saved?"
-
-fn Player.is_warned_of(edit self, loss: Str) -> Bool {
-  screen = @screen()
-  screen.contains(warning) and screen.contains("  {loss}  ") and not @session.has_quit()
 }
 
 // Is on the tally of a Monday that couldn't be saved, since diner had been renamed to elsewhere.
@@ -1321,8 +1141,6 @@ test "the instructions explain cueing, and in a week the hollow heart, inside th
   expect screen.lines()[13..22].all(line => line.starts_with("│ ") and line.ends_with(" │"))
 }
 
-fn Player.on_ledger() -> Player { Player.after_idle_days(7) }
-
 test "a save fails, and leaves alone a list that has taken the file's name" {
   var player = Player.on_ledger()
   is_link = each(false, true)
@@ -1354,11 +1172,6 @@ test "a save replaces another game's, and makes a missing file again" {
   if each(false, true) { week_file.create("w", Week { number: 70 }) }
   player.leave_ledger()
   expect week_file.load("w") == idle_week(7).next() and not player.screen().contains("Not saved")
-}
-
-fn Player.is_on_ledger(edit self) -> Bool {
-  number = @app.progress?.week.number else return false
-  @screen().lines().any(line => line.trim() == "THE END OF WEEK {number}")
 }
 
 test "a doubled Enter on Sunday's tally doesn't skip the ledger" {
