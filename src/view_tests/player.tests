@@ -1,4 +1,5 @@
 // What this folder's tests share. A helper that only one file needs is at the top of that file.
+import system { FakeDisk }
 import extra/term_ui as ui
 import extra/tui { Frame }
 import ../app { App, edit_game }
@@ -12,6 +13,8 @@ import ../saved_weeks { save_idle_week }
 import ../ticks { tick_length }
 import ../view
 import ../week_file
+
+with Fs, Disk, FileInfo, FileControl = FakeDisk.new()
 
 pub const left = "\x1b[D"
 pub const right = "\x1b[C"
@@ -80,6 +83,13 @@ pub fn Player.after_idle_days(days: Size, number: NightNumber = 42) -> Player {
 pub fn Player.in_new_week(number: NightNumber = 42) -> Player { Player.after_idle_days(0, number) }
 
 pub fn Player.on_ledger() -> Player { Player.after_idle_days(7) }
+
+// Has saved these many days, and then the disk fills.
+pub fn Player.with_full_disk(days: Size, number: NightNumber = 42) -> Player {
+  player = Player.after_idle_days(days, number)
+  Fs.free_bytes = 0
+  player
+}
 
 pub fn Player.before_sunday() -> Player {
   var player = Player.in_new_week()

@@ -3,6 +3,31 @@ import ../game { Game }
 import ../ticks { tick_length }
 import ./player { Player, column_of, down, has_row, left, right, up }
 
+// This is the example in README.md, so change the two together.
+test "a first song goes as README.md says" {
+  var player = Player.new(42)
+  player.wait(tick_length)
+  expect has_row(player.screen(), ["1 Mabel", " C ", "Cherry Cola Kiss"])
+
+  for (key, shown) in [
+    (right, "Space grabs C, Cherry Cola Kiss."),
+    (" ", "╘C╛"),
+    (left, "Space plays C next."),
+    (" ", "C is cued, and plays when this song ends."),
+    ("", "Mabel tips $1.00"),
+  ] {
+    player.press(key)
+    while not player.screen().contains(shown) {
+      expect player.app.game.night.minute() < 12
+      player.wait(tick_length)
+    }
+  }
+
+  screen = player.screen()
+  expect has_row(screen, ["8:12 pm", "Silence 0.0s"]) and has_row(screen, ["1 Duke", " H "])
+  expect screen.contains("╘A╛")
+}
+
 test "the night waits behind its instructions, and the key that opens it does nothing else" {
   var player = Player.before_opening()
   player.press(right)
